@@ -1,0 +1,23 @@
+import keys
+import server/scenarios { anonymous }
+import server/test_db
+import ./scenes { add_company, admin, set, test_keys, with_server }
+
+with scenarios, Keys, keys.KeyChecks = test_keys()
+
+test "a controller adds a company and renames it" {
+  with_server(() => {
+    add_company("acme")
+    set("/companies/acme", `{"name":"Acme SA","currency":"EUR"}`)
+    expect test_db.rows("select name from company") == [[some("Acme SA")]]
+    expect anonymous().put("/companies/acme", `{"name":"Mine","currency":"EUR"}`).status() == 401
+  })
+}
+
+test "a code and a currency have one spelling" {
+  with_server(() => {
+    expect admin().put("/companies/Acme", `{"name":"Acme","currency":"EUR"}`).status() == 404
+    expect admin().put("/companies/acme", `{"name":"Acme","currency":"eur"}`).status() == 400
+    expect admin().put("/companies/acme", `{"name":" ","currency":"EUR"}`).status() == 400
+  })
+}
