@@ -17,15 +17,21 @@ pub fn Figures.new(take companies: List<Money>, removals: Money) -> Figures {
   Figures { companies, removals, total }
 }
 
-// Adds rows of one table, column by column.
-pub fn add_down(rows: [Figures], columns: Size) -> Figures {
-  require every row in rows { row.companies.size == columns }
-  claim result.companies.size == columns
-  claim every at in 0..columns { result.companies[at] == rows.sum(row => row.companies[at]) }
-  claim result.removals == rows.sum(row => row.removals)
+pub fn Figures.zero(columns: Size) -> Figures { Figures(List.filled(columns, Money(0)), 0) }
 
-  Figures(
-    List.filled_by(columns, at => rows.sum(row => row.companies[at])),
-    rows.sum(row => row.removals),
-  )
+// Adds two rows of one table, column by column.
+pub fn Figures.plus(self, other: Figures) -> Figures {
+  require @companies.size == other.companies.size
+  claim result.companies.size == @companies.size
+  claim every at, cell in result.companies { cell == @companies[at] + other.companies[at] }
+  claim result.total == @total + other.total
+
+  var cells = List<Money>()
+  for at, cell in @companies {
+    invariant cells.sum() == @companies[..at].sum() + other.companies[..at].sum()
+
+    cells.push(cell + other.companies[at])
+  }
+
+  Figures(cells, @removals + other.removals)
 }

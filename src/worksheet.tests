@@ -1,5 +1,3 @@
-import ./figures
-
 fn sale(amount: Money, buyer: Code? = none) -> Posting {
   Posting { kind: :income, heading: "sales", amount, counterparty: buyer }
 }
@@ -22,7 +20,7 @@ test "trade between members is removed from both sides" {
   expect rows
     == [Figures([500, 137.01, 0], -130), Figures([-100, 0, -32], 130), Figures([0, 0, 0], 0)]
   expect rows.map(row => row.total) == [507.01, -2, 0]
-  expect profit_row(three_ledgers()) == figures.add_down(rows, 3)
+  expect profit_row(three_ledgers()) == rows[0].plus(rows[1])
 }
 
 test "a sale to a company outside the group being reported stays" {
