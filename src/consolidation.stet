@@ -1,0 +1,181 @@
+// Turns a group's books for one month into its statement, or says what's missing from them.
+import json { Json }
+import sql { Row }
+import ./figures { Figures }
+import ./minority
+import ./ownership { Share }
+import ./postings { Mappings, TooLarge }
+import ./terms { Code, Currency, Kind, Line, LocalHeading, Money, Name, Rate }
+import ./trades { Trade }
+import ./worksheet { Ledger }
+
+// ## What goes in
+
+pub data Company is Json, Row { code: Code, name: Name, currency: Currency }
+pub data Heading is Json, Row { code: Code, name: Name, kind: Kind }
+
+// `lines` is none until the company has submitted. An empty list is a month with nothing to report.
+pub data Member { company: Company, share: Share, lines: List<Line>?, mappings: Mappings }
+
+// Every mapping leads to one of `headings`, and every rate is into `currency`.
+pub data Books {
+  currency: Currency,
+  headings: List<Heading>,
+  members: List<Member>,
+  rates: Map<Currency, Rate>,
+}
+
+fn Member.submitted(self) -> [Line] {
+  if @lines is some(lines) { lines } else { [] }
+}
+
+fn Books.rate_of(self, member: Member) -> Rate? {
+  if member.company.currency == @currency { 1 } else { @rates.get(member.company.currency) }
+}
+
+// ## What's missing
+
+pub data Unmapped is Json { company: Code, heading: LocalHeading }
+
+pub data Missing is Json {
+  submissions: List<Code> = [],
+  rates: List<Currency> = [],
+  mappings: List<Unmapped> = [],
+}
+
+fn Missing.is_empty(self) -> Bool {
+  @submissions.is_empty() and @rates.is_empty() and @mappings.is_empty()
+}
+
+pub spec fn is_complete(books: Books) -> Bool {
+  every member in books.members {
+    currency = member.company.currency
+    (currency == books.currency or books.rates.has(currency))
+      and member.lines is some(lines)
+      and every line in lines { member.mappings.has(line.heading) }
+  }
+}
+
+fn missing_from(books: Books) -> Missing {
+  claim result.is_empty() == is_complete(books)
+
+  var missing = Missing {}
+  for member in books.members {
+    if member.lines is none { missing.submissions.push(member.company.code) }
+    if books.rate_of(member) is none { missing.rates.push_unique(member.company.currency) }
+    missing.mappings.append(unmapped_headings(member))
+  }
+
+  missing
+}
+
+fn unmapped_headings(member: Member) -> List<Unmapped> {
+  claim result.is_empty() == every line in member.submitted() { member.mappings.has(line.heading) }
+
+  var headings = Set<LocalHeading>()
+  for line in member.submitted() {
+    if not member.mappings.has(line.heading) { headings.add(line.heading) }
+  }
+
+  headings.keys().map(heading => Unmapped { company: member.company.code, heading })
+}
+
+// ## The statement
+
+// The share is text, since it can have more digits than many JSON readers keep.
+pub data Column is Json {
+  code: Code,
+  name: Name,
+  currency: Currency,
+  rate: Rate,
+  percent_owned: Text,
+}
+
+pub data HeadingRow is Json { heading: Heading, figures: Figures }
+
+// Each row's `companies` are in the order of `columns`.
+pub type Statement {
+  pub readonly currency: Currency,
+  pub readonly columns: List<Column>,
+  pub readonly rows: List<HeadingRow>,
+  pub readonly income: Figures,
+  pub readonly expenses: Figures,
+  pub readonly profit: Figures,
+  pub readonly minority: Figures,
+  pub readonly owners: Figures,
+  pub readonly unmatched_trade: List<Trade>,
+}
+
+pub Statement is Json
+
+pub type Outcome = incomplete(Missing) | complete(Statement)
+
+pub fn consolidate(books: Books) -> Outcome {
+  claim if not is_complete(books) { succeeds and result is :incomplete(_) }
+  claim if is_complete(books) and succeeds { result is :complete(_) }
+
+  missing = missing_from(books)
+  if missing.is_empty() { :complete(statement_of(books)) } else { :incomplete(missing) }
+}
+
+fn statement_of(books: Books) -> Statement {
+  proved require is_complete(books)
+
+  ledgers = books.members.map(member => ledger_of(member, books))
+  check_size(ledgers)
+
+  cells = worksheet.heading_rows(ledgers, books.headings.map(heading => heading.code))
+  rows =
+    List.filled_by(cells.size, at => HeadingRow { heading: books.headings[at], figures: cells[at] })
+  income = subtotal(rows, :income, ledgers.size)
+  expenses = subtotal(rows, :expense, ledgers.size)
+  profit = worksheet.profit_row(ledgers)
+  if income.plus(expenses) != profit { panic("every mapping leads to one of the headings") }
+
+  unmatched_trade = trades.unmatched(ledgers)
+  division = minority.divide(profit, ledgers, trades.excess_by_seller(unmatched_trade))
+  Statement {
+    currency: books.currency,
+    columns: books.members.map(member => column_of(member, books)),
+    rows,
+    income,
+    expenses,
+    profit,
+    minority: division.minority,
+    owners: division.owners,
+    unmatched_trade,
+  }
+}
+
+fn ledger_of(member: Member, books: Books) -> Ledger {
+  rate = books.rate_of(member) else panic("the books are complete")
+  Ledger {
+    company: member.company.code,
+    share: member.share,
+    postings: postings.post(member.submitted(), rate, member.mappings),
+  }
+}
+
+fn column_of(member: Member, books: Books) -> Column {
+  Company { code, name, currency } = member.company
+  rate = books.rate_of(member) else panic("the books are complete")
+  Column { code, name, currency, rate, percent_owned: member.share.text().without_trailing_zeros() }
+}
+
+// No sum on the way to a statement is more than a few times the postings' sizes added together, so
+// under this limit none can overflow.
+const max_gross: Money = 10_000_000_000_000_000
+
+fn check_size(ledgers: [Ledger]) {
+  gross = ledgers.sum(ledger => ledger.postings.sum(posting => i128(posting.amount.units).abs()))
+  if gross > max_gross.units { fail TooLarge {} }
+}
+
+fn subtotal(rows: [HeadingRow], kind: Kind, columns: Size) -> Figures {
+  var sum = Figures.zero(columns)
+  for row in rows {
+    if row.heading.kind == kind { sum = sum.plus(row.figures) }
+  }
+
+  sum
+}

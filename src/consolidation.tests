@@ -1,0 +1,67 @@
+import ./terms { Amount }
+
+fn member(code: Code, currency: Currency, share: Share, lines: List<Line>?) -> Member {
+  mappings: Mappings = Map.of_pairs([("Sold", "sales"), ("Rebate", "costs"), ("Bought", "costs")])
+  Member { company: Company { code, name: code, currency }, share, lines, mappings }
+}
+
+fn line(kind: Kind, heading: LocalHeading, amount: Amount, counterparty: Code? = none) -> Line {
+  Line { kind, heading, amount, counterparty }
+}
+
+fn books_of(members: List<Member>, pound: Rate = 1.25) -> Books {
+  headings = [
+    Heading { code: "sales", name: "Sales", kind: :income },
+    Heading { code: "costs", name: "Costs", kind: :expense },
+  ]
+  var rates = Map<Currency, Rate>()
+  rates["GBP"] = pound
+  Books { currency: "EUR", headings, members, rates }
+}
+
+fn statement(books: Books) -> Statement {
+  :complete(found) = consolidate(books) else panic("the test's books are complete")
+  found
+}
+
+test "a parent and a foreign subsidiary, worked by hand" {
+  found = statement(books_of([
+    member("hq", "EUR", 100, [line(:income, "Sold", 1000), line(:expense, "Bought", 250, "uk")]),
+    member("uk", "GBP", 80, [line(:income, "Sold", 200, "hq"), line(:expense, "Bought", 120)]),
+  ]))
+  expect found.rows.map(row => row.figures)
+    == [Figures([1000, 250], -250), Figures([-250, -150], 250)]
+  expect found.profit == Figures([750, 100], 0)
+  expect (found.minority.total, found.owners.total) == (-20, 830)
+  expect found.columns.map(column => "{column.percent_owned}") == ["100", "80"]
+  expect found.unmatched_trade.is_empty()
+}
+
+test "income under an expense heading lowers the expense, and keeps the profit" {
+  lines = [line(:expense, "Bought", 100), line(:income, "Rebate", 5)]
+  found = statement(books_of([member("hq", "EUR", 100, lines)]))
+  expect (found.income.total, found.expenses.total, found.profit.total) == (0, -95, -95)
+}
+
+test "all that's missing is listed, each thing once" {
+  outcome = consolidate(books_of([
+    member("hq", "EUR", 100, [line(:income, "Odd", 0), line(:income, "Odd", 1, "us")]),
+    member("us", "USD", 100, none),
+    member("idle", "USD", 100, some([])),
+  ]))
+  expect outcome == :incomplete(Missing {
+    submissions: ["us"],
+    rates: ["USD"],
+    mappings: [Unmapped { company: "hq", heading: "Odd" }],
+  })
+}
+
+test "figures at the limit add up, and a cent more is refused" {
+  sale = line(each(Kind.all), "Sold", 500_000_000_000_000, each(none, some("hq")))
+  seller = member("uk", "GBP", each(0, 100), [sale])
+  found = statement(books_of([member("hq", "EUR", 100, some([])), seller], 20))
+  expect found.profit.companies[1].abs() == max_gross
+
+  parent = member("hq", "EUR", 100, [line(:expense, "Bought", 0.01)])
+  expect consolidate(books_of([parent, seller], 20)) fails TooLarge {}
+}
