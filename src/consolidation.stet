@@ -113,6 +113,9 @@ pub type Outcome = incomplete(Missing) | complete(Statement)
 pub fn consolidate(books: Books) -> Outcome {
   claim if not is_complete(books) { succeeds and result is :incomplete(_) }
   claim if is_complete(books) and succeeds { result is :complete(_) }
+  claim if succeeds and result is :complete(statement) {
+    shows(statement, books) and divides_profit(statement, books)
+  }
 
   missing = missing_from(books)
   if missing.is_empty() { :complete(statement_of(books)) } else { :incomplete(missing) }
@@ -120,8 +123,10 @@ pub fn consolidate(books: Books) -> Outcome {
 
 fn statement_of(books: Books) -> Statement {
   proved require is_complete(books)
+  claim if succeeds { shows(result, books) }
+  claim if succeeds { divides_profit(result, books) }
 
-  ledgers = books.members.map(member => ledger_of(member, books))
+  ledgers = ledgers_of(books)
   check_size(ledgers)
 
   cells = worksheet.heading_rows(ledgers, books.headings.map(heading => heading.code))
@@ -131,6 +136,8 @@ fn statement_of(books: Books) -> Statement {
   expenses = subtotal(rows, :expense, ledgers.size)
   profit = worksheet.profit_row(ledgers)
   if income.plus(expenses) != profit { panic("every mapping leads to one of the headings") }
+
+  proof sums_agree(ledgers, books)
 
   unmatched_trade = trades.unmatched(ledgers)
   division = minority.divide(profit, ledgers, trades.excess_by_seller(unmatched_trade))
@@ -145,6 +152,12 @@ fn statement_of(books: Books) -> Statement {
     owners: division.owners,
     unmatched_trade,
   }
+}
+
+fn ledgers_of(books: Books) -> List<Ledger> {
+  claim if succeeds { are_posted(result, books) }
+
+  books.members.map(member => ledger_of(member, books))
 }
 
 fn ledger_of(member: Member, books: Books) -> Ledger {
@@ -178,4 +191,104 @@ fn subtotal(rows: [HeadingRow], kind: Kind, columns: Size) -> Figures {
   }
 
   sum
+}
+
+// ## What a statement has to show, in terms of the submitted lines
+
+spec fn cents_of(line: Line, member: Member, books: Books) -> Int {
+  currency = member.company.currency
+  if currency == books.currency { return postings.cents_of(line, 1) }
+  rate = books.rates.get(currency) else return 0
+  postings.cents_of(line, rate)
+}
+
+spec fn is_within_group(line: Line, books: Books) -> Bool {
+  any other in books.members { line.counterparty == some(other.company.code) }
+}
+
+spec fn reported(heading: Code, member: Member, books: Books) -> Int {
+  member.submitted().sum(line => {
+    if member.mappings.get(line.heading) == some(heading) {
+      cents_of(line, member, books)
+    } else {
+      0
+    }
+  })
+}
+
+spec fn traded_within(heading: Code, member: Member, books: Books) -> Int {
+  member.submitted().sum(line => {
+    is_removed = member.mappings.get(line.heading) == some(heading) and is_within_group(line, books)
+    if is_removed { cents_of(line, member, books) } else { 0 }
+  })
+}
+
+spec fn earned_outside(member: Member, books: Books) -> Int {
+  member.submitted()
+    .sum(line => if is_within_group(line, books) { 0 } else { cents_of(line, member, books) })
+}
+
+spec fn shows_row(figures: Figures, heading: Code, books: Books) -> Bool {
+  figures.companies.size == books.members.size
+    and every at, member in books.members {
+      figures.companies[at].units == reported(heading, member, books)
+    }
+    and figures.removals.units
+      == -books.members.sum(member => traded_within(heading, member, books))
+}
+
+spec fn shows(statement: Statement, books: Books) -> Bool {
+  statement.rows.size == books.headings.size
+    and every at, row in statement.rows {
+      row.heading == books.headings[at] and shows_row(row.figures, row.heading.code, books)
+    }
+    and statement.profit.total.units == books.members.sum(member => earned_outside(member, books))
+}
+
+spec fn divides_profit(statement: Statement, books: Books) -> Bool {
+  profit = statement.profit
+  deducted = statement.minority
+  statement.owners.total.units - deducted.total.units == profit.total.units
+    and profit.companies.size == books.members.size
+    and deducted.companies.size == books.members.size
+    and every at, member in books.members {
+      minority.is_minority_part(-deducted.companies[at].units, profit.companies[at], member.share)
+    }
+    and (deducted.total == 0 or any member in books.members { member.share < 100 })
+}
+
+// ## Why sums over postings are sums over lines
+
+spec fn is_posted(ledger: Ledger, member: Member, books: Books) -> Bool {
+  ledger.company == member.company.code
+    and ledger.share == member.share
+    and ledger.postings.size == member.submitted().size
+    and every at, line in member.submitted() {
+      posting = ledger.postings[at]
+      posting.amount.units == cents_of(line, member, books)
+        and member.mappings.get(line.heading) == some(posting.heading)
+        and posting.counterparty == line.counterparty
+    }
+}
+
+spec fn are_posted(ledgers: [Ledger], books: Books) -> Bool {
+  ledgers.size == books.members.size
+    and every at, member in books.members { is_posted(ledgers[at], member, books) }
+}
+
+proof fn sums_agree(ledgers: [Ledger], books: Books) {
+  require are_posted(ledgers, books)
+  claim every heading: Code {
+    every at, member in books.members {
+      worksheet.reported_under(heading, ledgers[at].postings) == reported(heading, member, books)
+    }
+  }
+
+  claim every heading: Code {
+    ledgers.sum(ledger => worksheet.internal_under(heading, ledger.postings, ledgers))
+      == books.members.sum(member => traded_within(heading, member, books))
+  }
+
+  claim ledgers.sum(ledger => worksheet.earned_outside(ledger.postings, ledgers))
+    == books.members.sum(member => earned_outside(member, books))
 }

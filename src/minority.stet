@@ -4,11 +4,14 @@ import ./ownership { FinePoints, Share }
 import ./terms { Code, Money }
 import ./worksheet { Ledger }
 
-// The minority's part of a company's profit or loss, when the head owns `share` of it.
+// Whether `part` is the nearest cent to the percentage of `profit` that the head doesn't own.
+pub spec fn is_minority_part(part: Int, profit: Money, share: Share) -> Bool {
+  whole = 1_000_000_000_000_000_000
+  -whole <= 2 * (part * whole - profit.units * (whole - share.units)) <= whole
+}
+
 fn part_of(profit: Money, share: Share) -> Money {
-  // It's the nearest cent to the percentage that the head doesn't own.
-  spec whole = 1_000_000_000_000_000_000
-  claim -whole <= 2 * (result.units * whole - profit.units * (whole - share.units)) <= whole
+  claim is_minority_part(result.units, profit, share)
 
   // They never get more than the profit, or a gain from a loss.
   claim 0 <= result <= profit or profit <= result <= 0
@@ -27,7 +30,7 @@ pub fn divide(profit: Figures, ledgers: [Ledger], excess: Map<Code, Money>) -> D
   require profit.companies.size == ledgers.size
   claim result.minority.companies.size == ledgers.size
   claim every at, ledger in ledgers {
-    result.minority.companies[at] == -part_of(profit.companies[at], ledger.share)
+    is_minority_part(-result.minority.companies[at].units, profit.companies[at], ledger.share)
   }
 
   // No cent is lost or counted twice.

@@ -9,19 +9,18 @@ pub data Posting { kind: Kind, heading: Code, amount: Money, counterparty: Code?
 // The figures come to more than a statement can hold.
 pub data TooLarge {}
 
-// Whether `cents` is the nearest cent to the line's effect on profit. A half goes away from zero.
-pub spec fn is_translation(cents: Int, line: Line, rate: Rate) -> Bool {
+// A line's effect on profit, to the nearest cent. A half goes away from zero.
+pub spec fn cents_of(line: Line, rate: Rate) -> Int {
   one = 10_000_000_000
   exact = line.amount.units * rate.units
-  rounded = if line.kind == :income { cents } else { -cents }
-  error = 2 * (rounded * one - exact)
-  if exact >= 0 { -one < error <= one } else { -one <= error < one }
+  rounded = if exact >= 0 { (exact + one / 2) / one } else { -((one / 2 - exact) / one) }
+  if line.kind == :income { rounded } else { -rounded }
 }
 
 // Each line is rounded once, here, and all that follows is a sum. So a removal takes out just the
 // cents that its company's column has.
 fn translate(line: Line, rate: Rate) -> Money {
-  claim if succeeds { is_translation(result.units, line, rate) }
+  claim if succeeds { result.units == cents_of(line, rate) }
 
   // A company that already reports in the statement's currency is shown to the cent.
   claim if rate == 1 { succeeds and result.abs() == line.amount.abs() }
@@ -36,7 +35,7 @@ pub fn post(lines: [Line], rate: Rate, mappings: Mappings) -> List<Posting> {
   claim if succeeds {
     result.size == lines.size and every at, line in lines {
       posting = result[at]
-      is_translation(posting.amount.units, line, rate)
+      posting.amount.units == cents_of(line, rate)
         and mappings.get(line.heading) == some(posting.heading)
         and posting.kind == line.kind
         and posting.counterparty == line.counterparty

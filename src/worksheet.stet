@@ -26,11 +26,11 @@ type Cell { reported: Money = 0, internal: Money = 0 }
 
 fn Cell.of(column: Map<Code, Cell>, heading: Code) -> Cell { column.get(heading) else Cell {} }
 
-spec fn reported_under(heading: Code, postings: [Posting]) -> Int {
+pub spec fn reported_under(heading: Code, postings: [Posting]) -> Int {
   postings.sum(posting => if posting.heading == heading { posting.amount.units } else { 0 })
 }
 
-spec fn internal_under(heading: Code, postings: [Posting], ledgers: [Ledger]) -> Int {
+pub spec fn internal_under(heading: Code, postings: [Posting], ledgers: [Ledger]) -> Int {
   postings.sum(posting => {
     is_removed = posting.heading == heading and is_member(posting.counterparty, ledgers)
     if is_removed { posting.amount.units } else { 0 }
