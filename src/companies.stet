@@ -1,13 +1,21 @@
 // The register of companies.
+import error
 import json { Json }
 import server/db { Tx }
-import server/http
+import server/http { SignedIn }
 import server/verbs { Verbs }
 import ./access { Controller }
+import ./consolidation { Company }
 import ./terms { Code, Currency, Name }
 
 pub fn add_routes(edit router: http.Router<Text>) {
+  router.read("GET /companies", list_companies)
   router.change("PUT /companies/:company", put_company)
+}
+
+// Accountants need the other companies' codes, to name them as buyers and sellers.
+fn list_companies(_: SignedIn<Text>) -> List<Company> {
+  db.all<Company>("select * from company order by code")
 }
 
 data Details is Json { name: Name, currency: Currency }
@@ -18,4 +26,14 @@ fn put_company(_: Controller, edit tx: Tx, company: Code, details: Details) {
     values ({company}, {details.name}, {details.currency})
     on conflict (code) do update set name = excluded.name, currency = excluded.currency
     """)
+}
+
+// Refuses a request that names an unknown company. `field` says where each code is in its body.
+pub fn check_registered(edit tx: Tx, codes: [Code], field: fn(Int) -> Text) {
+  known = Set.of(tx.all<Code>("select code from company where code = any({codes})"))
+  at = codes.find_where(code => not known.has(code)) else return
+  fail error.with_field(
+    error.bad_request("No company has that code.", code: "unknown_company"),
+    field(at),
+  )
 }

@@ -1,6 +1,5 @@
 import keys
 import server/scenarios { anonymous }
-import server/test_db
 import ./scenes { add_company, admin, set, test_keys, with_server }
 
 with scenarios, Keys, keys.KeyChecks = test_keys()
@@ -9,7 +8,7 @@ test "a controller adds a company and renames it" {
   with_server(() => {
     add_company("acme")
     set("/companies/acme", `{"name":"Acme SA","currency":"EUR"}`)
-    expect test_db.rows("select name from company") == [[some("Acme SA")]]
+    expect admin().get("/companies").body == `[{"code":"acme","name":"Acme SA","currency":"EUR"}]`
     expect anonymous().put("/companies/acme", `{"name":"Mine","currency":"EUR"}`).status() == 401
   })
 }

@@ -18,5 +18,18 @@ pub Migrations is db.Schema {
           currency text not null)
         """,
     ),
+    db.step(
+      "create_account",
+      """
+        create table account (
+          name text collate "C" primary key,
+          role text not null,
+          token_hash bytea unique);
+        create table assignment (
+          account text collate "C" references account on delete cascade,
+          company text collate "C" references company,
+          primary key (account, company))
+        """,
+    ),
   ]
 }

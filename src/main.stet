@@ -11,11 +11,13 @@ import server/http
 import ./access { Role }
 import ./companies
 import ./database
+import ./accounts
 
 fn add_routes(edit router: http.Router<Text>) {
   // Every write names what it sets, so it's safe to repeat without a key.
   router.ignore_idempotency_keys()
   companies.add_routes(edit router)
+  accounts.add_routes(edit router)
   router.health("/healthz", () => true)
 }
 

@@ -28,3 +28,11 @@ pub fn set(path: Str, body: Str) { expect admin().put(path, body).status() == 20
 pub fn add_company(code: Str, currency: Str = "EUR") {
   set("/companies/{code}", json.object().put("name", code).put("currency", currency).finish())
 }
+
+pub fn add_accountant(name: Str, companies: List<Text>) -> TestClient {
+  set(
+    "/accounts/{name}",
+    json.object().put("role", "accountant").put("companies", companies).finish(),
+  )
+  with_token(name, admin().post("/accounts/{name}/token", "").text_at("token"))
+}
