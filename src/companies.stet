@@ -28,6 +28,10 @@ fn put_company(_: Controller, edit tx: Tx, company: Code, details: Details) {
     """)
 }
 
+pub fn find(edit tx: Tx, code: Code) -> Company {
+  error.found(tx.one<Company>("select * from company where code = {code}"))
+}
+
 // Refuses a request that names an unknown company. `field` says where each code is in its body.
 pub fn check_registered(edit tx: Tx, codes: [Code], field: fn(Int) -> Text) {
   known = Set.of(tx.all<Code>("select code from company where code = any({codes})"))

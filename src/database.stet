@@ -31,5 +31,21 @@ pub Migrations is db.Schema {
           primary key (account, company))
         """,
     ),
+    db.step(
+      "create_ownership",
+      """
+        create table ownership (
+          company text collate "C" references company,
+          from_month text collate "C",
+          primary key (company, from_month));
+        create table stake (
+          company text collate "C",
+          from_month text collate "C",
+          owner text collate "C" references company,
+          percent numeric(7, 4) not null check (percent > 0 and percent <= 100),
+          primary key (company, from_month, owner),
+          foreign key (company, from_month) references ownership on delete cascade)
+        """,
+    ),
   ]
 }

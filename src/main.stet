@@ -11,6 +11,7 @@ import server/http
 import ./access { Role }
 import ./companies
 import ./database
+import ./stakes
 import ./accounts
 
 fn add_routes(edit router: http.Router<Text>) {
@@ -18,6 +19,7 @@ fn add_routes(edit router: http.Router<Text>) {
   router.ignore_idempotency_keys()
   companies.add_routes(edit router)
   accounts.add_routes(edit router)
+  stakes.add_routes(edit router)
   router.health("/healthz", () => true)
 }
 

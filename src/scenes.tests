@@ -36,3 +36,8 @@ pub fn add_accountant(name: Str, companies: List<Text>) -> TestClient {
   )
   with_token(name, admin().post("/accounts/{name}/token", "").text_at("token"))
 }
+
+pub fn set_owner(company: Str, month: Str, owner: Str, percent: Int) {
+  stake = json.object().put("owner", owner).put("percent", percent).finish()
+  set("/companies/{company}/owners/{month}", `{"owners":[` + stake + "]}")
+}
