@@ -1,12 +1,16 @@
 // Who is calling, and which rows they may reach. A statement takes the tables of accounts and of
 // figures from these functions, so a handler can't forget the check.
 
+import error
 import json { Json }
 import keys
 import sql { Row }
 import server/auth
-import server/http { Staff }
+import server/db { Tx }
+import server/http { SignedIn, Staff }
 import server/tables
+import server/verbs
+import ./terms { Code }
 
 // ## Callers
 
@@ -38,6 +42,26 @@ pub fn sign_in(request: http.SignInRequest, admin_token: keys.Key) -> auth.SignI
   })
 }
 
+// An accountant of the company in the path, or a controller.
+pub check Bookkeeper { pub readonly name: Text, pub readonly company: Code }
+
+data InCompany { company: Code }
+
+pub Bookkeeper is verbs.Caller<Text> {
+  checks = ["keeps the company's books"]
+
+  fn admit(take by: SignedIn<Text>, given: InCompany, edit tx: Tx) -> Bookkeeper {
+    company = error.found(tx.one<Code>("select code from company where code = {given.company}"))
+    if by.role < Int(Role.controller) {
+      _ = tx.one<Int>(
+        "select 1 from {Assignments.rows()} where account = {by.id} and company = {company}"
+      ) else fail error.forbidden("You don't keep this company's books.")
+    }
+
+    Bookkeeper { name: by.id, company }
+  }
+}
+
 // ## Tables
 
 pub type Table<T> = sql.Writable<T, sql.Everyone>
@@ -50,3 +74,15 @@ Assignments is tables.Shared { name = "assignment" }
 
 pub fn accounts(_: Controller) -> Table<Accounts> { Accounts.rows() }
 pub fn assignments(_: Controller) -> Table<Assignments> { Assignments.rows() }
+
+pub type Submissions {}
+Submissions is tables.Shared { name = "submission" }
+
+pub type Lines {}
+Lines is tables.Shared { name = "line" }
+
+pub fn Bookkeeper.submissions(self) -> Table<Submissions> {
+  Submissions.rows().restrict_to("company = {@company}")
+}
+
+pub fn Bookkeeper.lines(self) -> Table<Lines> { Lines.rows().restrict_to("company = {@company}") }

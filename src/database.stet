@@ -1,5 +1,6 @@
 // The tables.
 import server/db
+import server/db_rules
 
 pub type Migrations {}
 
@@ -46,6 +47,37 @@ pub Migrations is db.Schema {
           primary key (company, from_month, owner),
           foreign key (company, from_month) references ownership on delete cascade)
         """,
+    ),
+    db.step(
+      "create_submission",
+      """
+        create table submission (
+          company text collate "C" references company,
+          month text collate "C",
+          currency text not null,
+          submitted_by text not null,
+          submitted_at timestamptz not null,
+          primary key (company, month));
+        create table line (
+          company text collate "C",
+          month text collate "C",
+          position integer,
+          kind text not null,
+          heading text collate "C" not null,
+          amount numeric(17, 2) not null,
+          counterparty text collate "C" references company,
+          primary key (company, month, position),
+          foreign key (company, month) references submission on delete cascade)
+        """,
+    ),
+    db_rules.always(
+      "submitted_in_own_currency",
+      "company",
+      """
+        not exists (select 1 from submission
+          where submission.company = company.code and submission.currency <> company.currency)
+        """,
+      message: "A company's currency can't change once it has submitted.",
     ),
   ]
 }

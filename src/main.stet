@@ -11,6 +11,7 @@ import server/http
 import ./access { Role }
 import ./companies
 import ./database
+import ./submissions
 import ./stakes
 import ./accounts
 
@@ -20,6 +21,7 @@ fn add_routes(edit router: http.Router<Text>) {
   companies.add_routes(edit router)
   accounts.add_routes(edit router)
   stakes.add_routes(edit router)
+  submissions.add_routes(edit router)
   router.health("/healthz", () => true)
 }
 
@@ -33,7 +35,7 @@ pub fn main() {
     fail config.invalid("ADMIN_TOKEN", "it's under 16 bytes, so it could be guessed")
   }
 
-  http_config = http.Config { max_body: 65_536, staff_role: Int(Role.controller) }
+  http_config = http.Config { max_body: 2 << 20, staff_role: Int(Role.controller) }
 
   // Check the settings first, since a migration can't be undone.
   http_config.validate(host)
