@@ -79,5 +79,19 @@ pub Migrations is db.Schema {
         """,
       message: "A company's currency can't change once it has submitted.",
     ),
+    db.step(
+      "create_heading",
+      """
+        create table heading (
+          code text collate "C" primary key,
+          name text not null,
+          kind text not null);
+        create table mapping (
+          company text collate "C" references company,
+          local_heading text collate "C",
+          group_heading text collate "C" not null references heading,
+          primary key (company, local_heading))
+        """,
+    ),
   ]
 }

@@ -11,6 +11,7 @@ import server/http
 import ./access { Role }
 import ./companies
 import ./database
+import ./headings
 import ./submissions
 import ./stakes
 import ./accounts
@@ -22,6 +23,7 @@ fn add_routes(edit router: http.Router<Text>) {
   accounts.add_routes(edit router)
   stakes.add_routes(edit router)
   submissions.add_routes(edit router)
+  headings.add_routes(edit router)
   router.health("/healthz", () => true)
 }
 

@@ -41,3 +41,13 @@ pub fn set_owner(company: Str, month: Str, owner: Str, percent: Int) {
   stake = json.object().put("owner", owner).put("percent", percent).finish()
   set("/companies/{company}/owners/{month}", `{"owners":[` + stake + "]}")
 }
+
+pub fn add_headings() {
+  set("/headings/costs", `{"name":"Costs","kind":"expense"}`)
+  set("/headings/sales", `{"name":"Sales","kind":"income"}`)
+}
+
+pub fn map(company: Str, mappings: Str) {
+  body = `{"mappings":` + mappings + "}"
+  expect admin().patch("/companies/{company}/mappings", body).status() == 204
+}
