@@ -93,5 +93,16 @@ pub Migrations is db.Schema {
           primary key (company, local_heading))
         """,
     ),
+    db.step(
+      "create_rate",
+      """
+        create table rate (
+          month text collate "C",
+          from_currency text collate "C",
+          to_currency text collate "C",
+          rate numeric(19, 10) not null check (rate > 0),
+          primary key (month, from_currency, to_currency))
+        """,
+    ),
   ]
 }

@@ -11,6 +11,7 @@ import server/http
 import ./access { Role }
 import ./companies
 import ./database
+import ./rates
 import ./headings
 import ./submissions
 import ./stakes
@@ -24,6 +25,7 @@ fn add_routes(edit router: http.Router<Text>) {
   stakes.add_routes(edit router)
   submissions.add_routes(edit router)
   headings.add_routes(edit router)
+  rates.add_routes(edit router)
   router.health("/healthz", () => true)
 }
 
