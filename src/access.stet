@@ -81,6 +81,9 @@ Submissions is tables.Shared { name = "submission" }
 pub type Lines {}
 Lines is tables.Shared { name = "line" }
 
+pub fn submissions(_: Controller) -> sql.Rows<Submissions> { Submissions.rows().read_only() }
+pub fn lines(_: Controller) -> sql.Rows<Lines> { Lines.rows().read_only() }
+
 pub fn Bookkeeper.submissions(self) -> Table<Submissions> {
   Submissions.rows().restrict_to("company = {@company}")
 }

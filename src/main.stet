@@ -11,6 +11,7 @@ import server/http
 import ./access { Role }
 import ./companies
 import ./database
+import ./statements
 import ./rates
 import ./headings
 import ./submissions
@@ -26,6 +27,7 @@ fn add_routes(edit router: http.Router<Text>) {
   submissions.add_routes(edit router)
   headings.add_routes(edit router)
   rates.add_routes(edit router)
+  statements.add_routes(edit router)
   router.health("/healthz", () => true)
 }
 

@@ -2,7 +2,7 @@
 import json
 import keys { FakeKeys }
 import server/db { Schema }
-import server/scenarios { TestClient, as_user }
+import server/scenarios { Reply, TestClient, as_user }
 import server/test_db
 import ./database
 import ./main
@@ -50,4 +50,26 @@ pub fn add_headings() {
 pub fn map(company: Str, mappings: Str) {
   body = `{"mappings":` + mappings + "}"
   expect admin().patch("/companies/{company}/mappings", body).status() == 204
+}
+
+// Submits January 2027. A line is a heading, an amount and perhaps a counterparty, as in
+// "Sold 200 hq". It's an expense if its heading is Bought.
+pub fn submit(company: Str, currency: Str, lines: [Str]) -> Reply {
+  encoded = lines.map(line => {
+    words = line.words().list()
+    kind = if words[0] == "Bought" { "expense" } else { "income" }
+    counterparty = if words.get(2) is some(code) { json.quote(code) } else { "null" }
+    `{"kind":"`
+      + kind
+      + `","heading":"`
+      + words[0]
+      + `","amount":`
+      + words[1]
+      + `,"counterparty":`
+      + counterparty
+      + "}"
+  })
+
+  body = `{"currency":"` + currency + `","lines":[` + encoded.join(",") + "]}"
+  admin().put("/companies/{company}/submissions/2027-01", body)
 }

@@ -1,0 +1,114 @@
+import keys
+import server/scenarios
+import ./scenes {
+  add_accountant, add_company, add_headings, admin, map, set, set_owner, submit, test_keys,
+  with_server,
+}
+
+with scenarios, Keys, keys.KeyChecks = test_keys()
+
+const january: Str = "/groups/hq/statements/2027-01"
+
+// hq owns 80% of uk, which owns 75% of shop. uk sells to both, and to an outsider.
+fn with_group(scene: fn()) {
+  with_server(() => {
+    add_headings()
+    for (code, currency) in [("hq", "EUR"), ("uk", "GBP"), ("shop", "GBP"), ("other", "USD")] {
+      add_company(code, currency)
+      map(code, `{"Sold":"sales","Bought":"costs"}`)
+    }
+
+    set_owner("uk", "2026-01", "hq", 80)
+    set_owner("shop", "2027-01", "uk", 75)
+    set("/rates/2027-01/GBP/EUR", `{"rate":1.25}`)
+    expect submit("hq", "EUR", ["Sold 1000", "Bought 250 uk"]).status() == 204
+    expect submit("uk", "GBP", ["Sold 200 hq", "Sold 40 shop", "Sold 8 other", "Bought 120"])
+        .status()
+      == 204
+    expect submit("shop", "GBP", ["Sold 100", "Bought 40 uk"]).status() == 204
+    scene()
+  })
+}
+
+fn row_at(path: Str, row: Str) -> Text { admin().get(path).json_at("statement.{row}") }
+
+test "the table has a column for each company, the removals and the total" {
+  with_group(() => {
+    reply = admin().get(january)
+    expect reply.text_at("status") == "draft" and reply.text_at("statement.currency") == "EUR"
+    expect reply.json_at("statement.columns.1")
+      == `{"code":"shop","name":"shop","currency":"GBP","rate":1.2500000000,"percent_owned":"60"}`
+    for (row, expected) in [
+      (
+        "rows.0.figures",
+        `{"companies":[1000.00,125.00,310.00],"removals":-300.00,"total":1135.00}`,
+      ),
+      (
+        "rows.1.figures",
+        `{"companies":[-250.00,-50.00,-150.00],"removals":300.00,"total":-150.00}`,
+      ),
+      ("profit", `{"companies":[750.00,75.00,160.00],"removals":0.00,"total":985.00}`),
+      ("minority", `{"companies":[0.00,-30.00,-32.00],"removals":0.00,"total":-62.00}`),
+      ("owners", `{"companies":[750.00,45.00,128.00],"removals":0.00,"total":923.00}`),
+      ("unmatched_trade", "[]"),
+    ] {
+      expect reply.json_at("statement.{row}") == expected
+    }
+  })
+}
+
+test "a subgroup keeps its sales to its parent, in its own currency" {
+  with_group(() => {
+    expect row_at("/groups/uk/statements/2027-01", "income")
+      == `{"companies":[248.00,100.00],"removals":-40.00,"total":308.00}`
+  })
+}
+
+test "a company is an outsider until it's bought, and once it's sold" {
+  with_group(() => {
+    expect admin().get("/groups/hq/statements/2026-12").json_at("missing.submissions")
+      == `["hq","uk"]`
+    set("/companies/uk/owners/2027-02", `{"owners":[]}`)
+    expect admin().get("/groups/hq/statements/2027-02").json_at("missing.submissions") == `["hq"]`
+    expect admin().get(january).int_at("statement.columns.size") == 3
+  })
+}
+
+test "a difference between seller and buyer is listed, and isn't anyone's profit" {
+  with_group(() => {
+    expect submit("hq", "EUR", ["Sold 1000", "Bought 200 uk"]).status() == 204
+    expect row_at(january, "unmatched_trade")
+      == `[{"seller":"uk","buyer":"hq","sold":250.00,"bought":200.00}]`
+    expect row_at(january, "profit")
+      == `{"companies":[800.00,75.00,160.00],"removals":-50.00,"total":985.00}`
+    expect row_at(january, "minority")
+      == `{"companies":[0.00,-30.00,-32.00],"removals":10.00,"total":-52.00}`
+  })
+}
+
+test "no other month's rate, reverse rate or other company's mapping stands in for a missing one" {
+  with_group(() => {
+    expect admin().delete("/rates/2027-01/GBP/EUR").status() == 204
+    set("/rates/2026-12/GBP/EUR", `{"rate":1.25}`)
+    set("/rates/2027-01/EUR/GBP", `{"rate":0.8}`)
+    set("/rates/2027-01/GBP/USD", `{"rate":1.3}`)
+    map("shop", `{"Sold":null}`)
+    expect admin().get(january).body
+      == `{"status":"incomplete","missing":{"submissions":[],"rates":["GBP"],"mappings":[{"company":"shop","heading":"Sold"}]}}`
+  })
+}
+
+test "figures that are too large are refused" {
+  with_group(() => {
+    set("/rates/2027-01/GBP/EUR", `{"rate":100000000}`)
+    expect submit("shop", "GBP", ["Sold 999999999999999"]).status() == 204
+    expect admin().get(january).status() == 422
+  })
+}
+
+test "only a controller sees a statement" {
+  with_group(() => {
+    expect add_accountant("ann", ["hq", "uk", "shop"]).get(january).status() == 403
+    expect admin().get("/groups/nowhere/statements/2027-01").status() == 404
+  })
+}
