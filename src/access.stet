@@ -89,3 +89,8 @@ pub fn Bookkeeper.submissions(self) -> Table<Submissions> {
 }
 
 pub fn Bookkeeper.lines(self) -> Table<Lines> { Lines.rows().restrict_to("company = {@company}") }
+
+pub type FinalStatements {}
+FinalStatements is tables.Shared { name = "final_statement" }
+
+pub fn final_statements(_: Controller) -> Table<FinalStatements> { FinalStatements.rows() }

@@ -106,7 +106,7 @@ pub type Statement {
   pub readonly unmatched_trade: List<Trade>,
 }
 
-pub Statement is Json
+pub Statement is Json { is_saved = true }
 
 pub type Outcome = incomplete(Missing) | complete(Statement)
 
@@ -237,7 +237,7 @@ spec fn shows_row(figures: Figures, heading: Code, books: Books) -> Bool {
       == -books.members.sum(member => traded_within(heading, member, books))
 }
 
-spec fn shows(statement: Statement, books: Books) -> Bool {
+pub spec fn shows(statement: Statement, books: Books) -> Bool {
   statement.rows.size == books.headings.size
     and every at, row in statement.rows {
       row.heading == books.headings[at] and shows_row(row.figures, row.heading.code, books)

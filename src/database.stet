@@ -104,5 +104,26 @@ pub Migrations is db.Schema {
           primary key (month, from_currency, to_currency))
         """,
     ),
+    db.step(
+      "create_final_statement",
+      """
+        create table final_statement (
+          head text collate "C" references company,
+          month text collate "C",
+          statement text not null,
+          finalized_by text not null,
+          finalized_at timestamptz not null,
+          primary key (head, month));
+        create table final_member (
+          head text collate "C",
+          month text collate "C",
+          company text collate "C",
+          primary key (company, month, head),
+          foreign key (head, month) references final_statement,
+          foreign key (company, month) references submission)
+        """,
+    ),
+    db_rules.on_update("final_never_changes", "final_statement", "false"),
+    db_rules.on_delete("final_never_goes", "final_statement", "false"),
   ]
 }

@@ -9,7 +9,10 @@ import server/config
 import server/db { Db }
 import server/http
 import ./access { Role }
+import ./books
 import ./companies
+import ./consolidation
+import ./finals
 import ./database
 import ./statements
 import ./rates
@@ -17,6 +20,17 @@ import ./headings
 import ./submissions
 import ./stakes
 import ./accounts
+
+// Whichever route saves a final statement, it was made from books that were read in the same
+// transaction, and that lacked nothing.
+claim before finals.save(_, _, head, month, statement) inside db.change {
+  any books.load(_, _, loaded_head, loaded_month) returned loaded {
+    loaded_head == head
+      and loaded_month == month
+      and consolidation.is_complete(loaded)
+      and consolidation.shows(statement, loaded)
+  }
+}
 
 fn add_routes(edit router: http.Router<Text>) {
   // Every write names what it sets, so it's safe to repeat without a key.

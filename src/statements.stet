@@ -8,26 +8,45 @@ import server/verbs { Verbs }
 import ./access { Controller }
 import ./books
 import ./consolidation { Books, Missing, Outcome, Statement }
+import ./finals { Final }
 import ./postings { TooLarge }
 import ./terms { Code }
 
 pub fn add_routes(edit router: http.Router<Text>) {
   router.query("GET /groups/:head/statements/:month", show)
+  router.change("POST /groups/:head/statements/:month/finalize", finalize)
 }
 
 // While anything is missing there's no table, since a partial one could be taken for the whole.
-type Report = incomplete(Incomplete) | draft(Draft)
+type Report = incomplete(Incomplete) | draft(Draft) | final(Final)
 Report is Json { tag = :member("status") }
 
 data Incomplete { missing: Missing }
 data Draft { statement: Statement }
 
 fn show(controller: Controller, edit tx: Tx, head: Code, month: YearMonth) -> Report {
+  if finals.find(edit tx, controller, head, month) is some(saved) { return :final(saved) }
+
   match take consolidate(books.load(edit tx, controller, head, month)) {
     :incomplete(missing) => :incomplete(Incomplete { missing })
     :complete(statement) => :draft(Draft { statement })
   }
 }
+
+// A repeat gets the statement that was saved the first time.
+fn finalize(controller: Controller, edit tx: Tx, head: Code, month: YearMonth) -> http.Response {
+  if finals.find(edit tx, controller, head, month) is some(saved) {
+    return reply(200, :final(saved))
+  }
+
+  match take consolidate(books.load(edit tx, controller, head, month)) {
+    :incomplete(missing) => reply(409, :incomplete(Incomplete { missing }))
+    :complete(statement) =>
+      reply(201, :final(finals.save(edit tx, controller, head, month, statement)))
+  }
+}
+
+fn reply(status: u16, report: Report) -> http.Response { http.json(status, json.encode(report)) }
 
 fn consolidate(loaded: Books) -> Outcome {
   consolidation.consolidate(loaded) catch TooLarge(_) {

@@ -1,5 +1,8 @@
 import keys
-import server/scenarios
+import tasks
+import server/db
+import server/scenarios { Reply, kill, start, wait }
+import server/test_db
 import ./scenes {
   add_accountant, add_company, add_headings, admin, map, set, set_owner, submit, test_keys,
   with_server,
@@ -110,5 +113,97 @@ test "only a controller sees a statement" {
   with_group(() => {
     expect add_accountant("ann", ["hq", "uk", "shop"]).get(january).status() == 403
     expect admin().get("/groups/nowhere/statements/2027-01").status() == 404
+  })
+}
+
+// ## Finalizing
+
+fn finalize_january(head: Str = "hq") -> Reply {
+  admin().post("/groups/{head}/statements/2027-01/finalize", "")
+}
+
+test "a month can't be finalized until its submissions, rates and mappings are all there" {
+  with_group(() => {
+    set_owner("other", "2027-01", "hq", 51)
+    expect finalize_january().status() == 409
+    expect finalize_january().json_at("missing")
+      == `{"submissions":["other"],"rates":["USD"],"mappings":[]}`
+
+    expect submit("other", "USD", ["Fees 10"]).status() == 204
+    set("/rates/2027-01/USD/EUR", `{"rate":0.9}`)
+    expect finalize_january().status() == 409
+    expect admin().get(january).text_at("missing.mappings.0.heading") == "Fees"
+
+    map("other", `{"Fees":"sales"}`)
+    expect finalize_january().status() == 201
+    expect admin().get(january).text_at("status") == "final"
+  })
+}
+
+test "a final statement is the draft, and nothing that follows changes it" {
+  with_group(() => {
+    draft = admin().get(january).json_at("statement")
+    first = finalize_january()
+    expect first.json_at("statement") == draft and first.text_at("finalized_by") == "admin"
+
+    expect submit("shop", "GBP", []).text_at("code") == "month_is_final"
+    set("/rates/2027-01/GBP/EUR", `{"rate":2}`)
+    set_owner("uk", "2026-01", "hq", 10)
+    set("/headings/sales", `{"name":"Turnover","kind":"expense"}`)
+    map("hq", `{"Sold":null}`)
+    kill()
+    start([])
+    expect admin().get(january).body == first.body
+    again = finalize_january()
+    expect again.status() == 200 and again.body == first.body
+  })
+}
+
+test "finalizing a subgroup locks only its own members, for that month" {
+  with_group(() => {
+    expect finalize_january("uk").status() == 201
+    expect submit("uk", "GBP", []).status() == 409 and submit("hq", "EUR", []).status() == 204
+    set("/companies/uk/submissions/2027-02", `{"currency":"GBP","lines":[]}`)
+    expect admin().get(january).text_at("status") == "draft"
+    expect finalize_january().status() == 201
+  })
+}
+
+test "the database refuses to change a final statement, or to drop its submissions" {
+  with_group(() => {
+    expect finalize_january().status() == 201
+    with db.Pool = db.new_pool(), db.Db = test_db.of_scene() {
+      expect db.execute("update submission set submitted_by = 'ann'") == 3
+      expect db.execute("update final_statement set statement = ''") fails error.Error { .. }
+      expect db.execute("delete from final_statement") fails error.Error { .. }
+      expect db.execute("delete from submission") fails error.Error { .. }
+    }
+  })
+}
+
+test "a submission that races with finalizing is either in the statement or refused" {
+  with_group(() => {
+    delay = each(0ms, 1ms, 3ms, 10ms, 30ms)
+    statuses = tasks.map_index(3, at => {
+      if at > 0 { return finalize_january().status() }
+      wait(delay)
+      submit("hq", "EUR", ["Sold 5"]).status()
+    })
+
+    expect statuses[1..].sorted() == [200, 201]
+    sold = if statuses[0] == 204 { "5.00" } else { "1000.00" }
+    expect statuses[0] is 204 | 409
+    expect row_at(january, "rows.0.figures.companies.0") == sold
+    expect admin().get("/companies/hq/submissions/2027-01").json_at("lines.0.amount") == sold
+  })
+}
+
+test "finalizing can be tried again after a crash or a lost reply" {
+  set_time_limit(120s)
+  with_group(() => {
+    draft = admin().get(january).json_at("statement")
+    _ = simulate(() => finalize_january())
+    expect finalize_january().json_at("statement") == draft
+    expect test_db.rows("select count(*) from final_member") == [[some("3")]]
   })
 }

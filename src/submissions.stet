@@ -9,6 +9,7 @@ import server/http
 import server/verbs { Verbs }
 import ./access { Bookkeeper }
 import ./companies
+import ./finals
 import ./terms { Code, Currency, Kind, Line, LocalHeading }
 
 pub fn add_routes(edit router: http.Router<Text>) {
@@ -47,6 +48,10 @@ data LineRow is Row { company: Code, month: YearMonth, position: Int, line: Line
 // Replaces whatever was submitted for the month. Its headings needn't be mapped yet.
 fn put_submission(keeper: Bookkeeper, edit tx: Tx, month: YearMonth, new: NewSubmission) {
   company = keeper.company
+  if finals.has_submission(edit tx, company, month) {
+    fail error.conflict("This month is in a final statement.", code: "month_is_final")
+  }
+
   if new.currency != companies.find(edit tx, company).currency {
     fail invalid("currency", "This isn't the company's currency.", "wrong_currency")
   }
