@@ -1,6 +1,8 @@
 // A group's statement for a month. Any company can head a group.
+import codec
 import error
 import json { Json }
+import sha256
 import time { YearMonth }
 import server/db { Tx }
 import server/http
@@ -22,27 +24,48 @@ type Report = incomplete(Incomplete) | draft(Draft) | final(Final)
 Report is Json { tag = :member("status") }
 
 data Incomplete { missing: Missing }
-data Draft { statement: Statement }
+data Draft { fingerprint: Text, statement: Statement }
+
+fn fingerprint_of(statement: Statement) -> Text { codec.hex(sha256.sha256(json.encode(statement))) }
 
 fn show(controller: Controller, edit tx: Tx, head: Code, month: YearMonth) -> Report {
   if finals.find(edit tx, controller, head, month) is some(saved) { return :final(saved) }
 
   match take consolidate(books.load(edit tx, controller, head, month)) {
     :incomplete(missing) => :incomplete(Incomplete { missing })
-    :complete(statement) => :draft(Draft { statement })
+    :complete(statement) => :draft(Draft { fingerprint: fingerprint_of(statement), statement })
+  }
+}
+
+// Finalizing can't be undone, so a controller may say which draft they reviewed.
+data Reviewed { fingerprint: Text? }
+Reviewed is http.Query { null_is_none = false }
+
+fn Reviewed.check(self, statement: Statement) {
+  if @fingerprint is some(reviewed) and reviewed != fingerprint_of(statement) {
+    fail error.conflict("The statement has changed since that draft.", code: "draft_changed")
   }
 }
 
 // A repeat gets the statement that was saved the first time.
-fn finalize(controller: Controller, edit tx: Tx, head: Code, month: YearMonth) -> http.Response {
+fn finalize(
+  controller: Controller,
+  edit tx: Tx,
+  head: Code,
+  month: YearMonth,
+  reviewed: Reviewed,
+) -> http.Response {
   if finals.find(edit tx, controller, head, month) is some(saved) {
+    reviewed.check(saved.statement)
     return reply(200, :final(saved))
   }
 
   match take consolidate(books.load(edit tx, controller, head, month)) {
     :incomplete(missing) => reply(409, :incomplete(Incomplete { missing }))
-    :complete(statement) =>
+    :complete(statement) => {
+      reviewed.check(statement)
       reply(201, :final(finals.save(edit tx, controller, head, month, statement)))
+    }
   }
 }
 

@@ -207,3 +207,18 @@ test "finalizing can be tried again after a crash or a lost reply" {
     expect test_db.rows("select count(*) from final_member") == [[some("3")]]
   })
 }
+
+test "a controller can insist on the draft that they reviewed" {
+  with_group(() => {
+    path = "{january}/finalize?fingerprint="
+    reviewed = admin().get(january).text_at("fingerprint")
+    expect submit("hq", "EUR", ["Sold 5"]).status() == 204
+    expect admin().post(path + reviewed, "").text_at("code") == "draft_changed"
+    expect admin().post(path, "").status() == 409
+
+    latest = admin().get(january).text_at("fingerprint")
+    expect admin().post(path + latest, "").status() == 201
+    expect admin().post(path + latest, "").status() == 200
+    expect admin().post(path + reviewed, "").status() == 409
+  })
+}
