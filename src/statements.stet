@@ -6,16 +6,19 @@ import sha256
 import time { YearMonth }
 import server/db { Tx }
 import server/http
+import server/sheets
 import server/verbs { Verbs }
 import ./access { Controller }
 import ./books
 import ./consolidation { Books, Missing, Outcome, Statement }
 import ./finals { Final }
 import ./postings { TooLarge }
+import ./spreadsheet
 import ./terms { Code }
 
 pub fn add_routes(edit router: http.Router<Text>) {
   router.query("GET /groups/:head/statements/:month", show)
+  router.query("GET /groups/:head/statements/:month/csv", download)
   router.change("POST /groups/:head/statements/:month/finalize", finalize)
 }
 
@@ -35,6 +38,17 @@ fn show(controller: Controller, edit tx: Tx, head: Code, month: YearMonth) -> Re
     :incomplete(missing) => :incomplete(Incomplete { missing })
     :complete(statement) => :draft(Draft { fingerprint: fingerprint_of(statement), statement })
   }
+}
+
+fn download(controller: Controller, edit tx: Tx, head: Code, month: YearMonth) -> http.Response {
+  report = show(controller, edit tx, head, month)
+  sheet = match report {
+    :incomplete(_) => return reply(409, report)
+    :draft(draft) => spreadsheet.of(draft.statement, "Draft for {month}")
+    :final(saved) => spreadsheet.of(saved.statement, "Final for {month}")
+  }
+
+  sheets.download("{head}-{month}.csv", sheet)
 }
 
 // Finalizing can't be undone, so a controller may say which draft they reviewed.

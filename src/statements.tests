@@ -116,6 +116,30 @@ test "only a controller sees a statement" {
   })
 }
 
+fn downloaded(path: Str) -> List<Text> {
+  text = admin().get("{path}/csv").body.trim_prefix("\u{feff}")
+  text.lines().map(line => line.replace(`"`, ""))
+}
+
+test "the table can be downloaded as CSV, in which no name is a formula" {
+  with_group(() => {
+    set("/headings/costs", `{"name":"=1+1","kind":"expense"}`)
+    expect downloaded(january) == [
+      "Draft for 2027-01 in EUR,hq,shop,uk,Removals,Total",
+      "Sales,1000.00,125.00,310.00,-300.00,1135.00",
+      "Total income,1000.00,125.00,310.00,-300.00,1135.00",
+      "'=1+1,-250.00,-50.00,-150.00,300.00,-150.00",
+      "Total expenses,-250.00,-50.00,-150.00,300.00,-150.00",
+      "Profit,750.00,75.00,160.00,0.00,985.00",
+      "Less minority owners,0.00,-30.00,-32.00,0.00,-62.00",
+      "Profit for the group's owners,750.00,45.00,128.00,0.00,923.00",
+    ]
+    expect finalize_january().status() == 201
+    expect downloaded(january)[0] == "Final for 2027-01 in EUR,hq,shop,uk,Removals,Total"
+    expect admin().get("/groups/hq/statements/2027-02/csv").status() == 409
+  })
+}
+
 // ## Finalizing
 
 fn finalize_january(head: Str = "hq") -> Reply {
