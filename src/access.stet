@@ -22,7 +22,7 @@ pub Role is Row
 pub type Controller = Staff<Text>
 
 // The controller who signs in with ADMIN_TOKEN, and has no row.
-pub const admin: Str = "admin"
+pub const admin_name: Str = "admin"
 
 data TokenOwner is Row { name: Text, role: Role }
 
@@ -33,7 +33,7 @@ pub fn sign_in(request: http.SignInRequest, admin_token: keys.Key) -> auth.SignI
   }
 
   if proof is not none {
-    return auth.by_proof_lookup(proof, _ => :found(copy admin, Int(Role.controller)))
+    return auth.by_proof_lookup(proof, _ => :found(copy admin_name, Int(Role.controller)))
   }
 
   auth.by_hash(request.bearer(), hash => {

@@ -31,7 +31,7 @@ fn list_accounts(controller: Controller) -> List<Account> {
 data Duties is Json { role: Role, companies: List<Code> = [] }
 
 fn put_account(controller: Controller, edit tx: Tx, name: Code, duties: Duties) {
-  if name == access.admin {
+  if name == access.admin_name {
     fail error.conflict("That name is reserved.", code: "reserved_name")
   }
 
