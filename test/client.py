@@ -1,0 +1,48 @@
+"""Starts the built server for a script, and calls it. Numbers are read exactly."""
+import contextlib
+import http.client
+import json
+import os
+import subprocess
+import time
+from decimal import Decimal
+
+TOKEN = "the-admin-token-for-scripts"
+PORT = int(os.environ["PORT"])
+
+
+def encode(value):
+    if isinstance(value, dict):
+        return "{" + ",".join(f"{json.dumps(k)}:{encode(v)}" for k, v in value.items()) + "}"
+    if isinstance(value, list):
+        return "[" + ",".join(map(encode, value)) + "]"
+    return f"{value:f}" if isinstance(value, Decimal) else json.dumps(value, ensure_ascii=False)
+
+
+def call(method, path, body=None, status=204):
+    """Checks the reply's status, and returns its body."""
+    headers = {"Content-Type": "application/json", "Authorization": f"Bearer {TOKEN}"}
+    with contextlib.closing(http.client.HTTPConnection("127.0.0.1", PORT, timeout=300)) as link:
+        link.request(method, path, None if body is None else encode(body).encode(), headers)
+        reply = link.getresponse()
+        text = reply.read().decode()
+    assert reply.status == status, (method, path, reply.status, text[:300])
+    is_json = "json" in reply.getheader("content-type", "")
+    return json.loads(text, parse_float=Decimal) if is_json else text
+
+
+@contextlib.contextmanager
+def server():
+    process = subprocess.Popen([os.environ["PROGRAM"]], env={**os.environ, "ADMIN_TOKEN": TOKEN})
+    try:
+        for _ in range(1200):
+            assert process.poll() is None, "the server stopped"
+            try:
+                call("GET", "/healthz", status=200)
+                break
+            except ConnectionRefusedError:
+                time.sleep(0.05)
+        yield process
+    finally:
+        process.terminate()
+        process.wait()

@@ -1,0 +1,111 @@
+#!/usr/bin/env python3
+"""Compares the built server's statements, for random groups, with a model in exact fractions."""
+import random
+import sys
+from decimal import Decimal
+from fractions import Fraction
+
+sys.dont_write_bytecode = True
+from client import call, server
+
+COMPANIES = {"a": "EUR", "b": "GBP", "c": "JPY", "d": "EUR", "e": "GBP"}
+HEADINGS = {"fees": "income", "sales": "income", "goods": "expense", "wages": "expense"}
+LOCAL_HEADINGS = ["Ventes", "売上", "Rent & rates", "it's 7000"]
+rng = random.Random(2027)
+
+
+def to_cent(exact):
+    cents = int(abs(exact) * 100 + Fraction(1, 2))
+    return Fraction(cents if exact >= 0 else -cents, 100)
+
+
+def expected_table(head, stakes, rates, mappings, lines):
+    """`stakes` lists each company after its owners."""
+    owned = {head: Fraction(1)}
+    for company, held in stakes.items():
+        inside = {owner: Fraction(percent) / 100 for owner, percent in held.items() if owner in owned}
+        if sum(inside.values()) > Fraction(1, 2):
+            owned[company] = sum(owned[owner] * part for owner, part in inside.items())
+    members = [head] + sorted(set(owned) - {head})
+
+    def total(company, wanted):
+        rate = Fraction(rates.get((COMPANIES[company], COMPANIES[head]), 1))
+        return sum(
+            to_cent(Fraction(line["amount"]) * rate) * (1 if line["kind"] == "income" else -1)
+            for line in lines[company] if wanted(line))
+
+    def row(headings):
+        """The total is worked out from outside trade alone, and not by removing anything."""
+        cells, outside = [], 0
+        for company in members:
+            under = lambda line: mappings[company][line["heading"]] in headings
+            cells.append(total(company, under))
+            outside += total(company, lambda line: under(line) and line["counterparty"] not in owned)
+        return cells + [outside - sum(cells), outside]
+
+    def really_made(company):
+        """Its profit, with its sales to members at what they say that they paid."""
+        kept = total(company, lambda l: l["kind"] == "expense" or l["counterparty"] not in owned)
+        bought_from_it = lambda l: l["kind"] == "expense" and l["counterparty"] == company
+        return kept - sum(total(buyer, bought_from_it) for buyer in members)
+
+    table = {heading: row([heading]) for heading in HEADINGS}
+    table.update(income=row(["fees", "sales"]), expenses=row(["goods", "wages"]), profit=row(HEADINGS))
+    cells = [-to_cent(profit * (1 - owned[m])) for m, profit in zip(members, table["profit"])]
+    aside = -sum(to_cent(really_made(m) * (1 - owned[m])) for m in members)
+    table["minority"] = cells + [aside - sum(cells), aside]
+    table["owners"] = [a + b for a, b in zip(table["profit"], table["minority"])]
+    return members, table
+
+
+def table_of(statement):
+    rows = {row["heading"]["code"]: row["figures"] for row in statement["rows"]}
+    rows.update({name: statement[name] for name in ["income", "expenses", "profit", "minority", "owners"]})
+    cells = lambda row: [Fraction(n) for n in row["companies"] + [row["removals"], row["total"]]]
+    return [column["code"] for column in statement["columns"]], {n: cells(r) for n, r in rows.items()}
+
+
+def random_lines(company):
+    others = [None, None] + [code for code in COMPANIES if code != company]
+    keys = [(rng.choice(["income", "expense"]), rng.choice(LOCAL_HEADINGS), rng.choice(others))
+            for _ in range(rng.randrange(12))]
+    amount = lambda: Decimal(rng.randrange(-20, 10 ** rng.choice([1, 5, 13]))) / 100
+    return [dict(kind=kind, heading=heading, counterparty=other, amount=amount())
+            for kind, heading, other in dict.fromkeys(keys)]
+
+
+def check_month(month):
+    stakes, mappings, lines, rates = {}, {}, {}, {}
+    for company, currency in COMPANIES.items():
+        percents = rng.choice([["100"], ["75"], ["50"], ["66.67"], ["30", "30"], ["55", "12.5"], []])
+        stakes[company] = dict(zip(rng.sample(list(stakes), len(stakes)), map(Decimal, percents)))
+        mappings[company] = {local: rng.choice(list(HEADINGS)) for local in LOCAL_HEADINGS}
+        lines[company] = random_lines(company)
+        owners = [dict(owner=owner, percent=percent) for owner, percent in stakes[company].items()]
+        call("PUT", f"/companies/{company}/owners/{month}", dict(owners=owners))
+        call("PATCH", f"/companies/{company}/mappings", dict(mappings=mappings[company]))
+        call("PUT", f"/companies/{company}/submissions/{month}", dict(currency=currency, lines=lines[company]))
+    currencies = sorted(set(COMPANIES.values()))
+    for pair in [(a, b) for a in currencies for b in currencies if a != b]:
+        rates[pair] = rng.choice([Decimal("0.5"), Decimal(rng.randrange(1, 10**12)) / 10**10])
+        call("PUT", f"/rates/{month}/{pair[0]}/{pair[1]}", dict(rate=rates[pair]))
+
+    finals = {}
+    for head in COMPANIES:
+        path = f"/groups/{head}/statements/{month}"
+        finals[path] = call("POST", f"{path}/finalize", status=201)
+        expected = expected_table(head, stakes, rates, mappings, lines)
+        assert table_of(finals[path]["statement"]) == expected, (path, finals[path], expected)
+    return finals
+
+
+with server():
+    for code, currency in COMPANIES.items():
+        call("PUT", f"/companies/{code}", dict(name=code, currency=currency))
+    for code, kind in HEADINGS.items():
+        call("PUT", f"/headings/{code}", dict(name=code, kind=kind))
+    finals = {}
+    for at in range(48):
+        finals.update(check_month(f"{2020 + at // 12}-{at % 12 + 1:02}"))
+    for path, final in finals.items():
+        assert call("GET", path, status=200) == final, path
