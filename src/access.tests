@@ -36,7 +36,7 @@ fn set_up_company(name: Str) -> Customer {
       "/accounts/*",
       "/groups/*",
       "/companies/:company/owners/*",
-      "PUT /companies/:company",
+      "PUT DELETE /companies/:company",
       "PATCH /companies/:company/mappings",
       "PUT DELETE /headings/*",
       "PUT DELETE /rates/*",

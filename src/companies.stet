@@ -3,6 +3,7 @@ import error
 import json { Json }
 import server/db { Tx }
 import server/http { SignedIn }
+import server/row
 import server/verbs { Verbs }
 import ./access { Controller }
 import ./consolidation { Company }
@@ -11,6 +12,7 @@ import ./terms { Code, Currency, Name }
 pub fn add_routes(edit router: http.Router<Text>) {
   router.read("GET /companies", list_companies)
   router.change("PUT /companies/:company", put_company)
+  router.change("DELETE /companies/:company", delete_company)
 }
 
 // Accountants need the other companies' codes, to name them as buyers and sellers.
@@ -18,14 +20,27 @@ fn list_companies(_: SignedIn<Text>) -> List<Company> {
   db.all<Company>("select * from company order by code")
 }
 
+// With the limits on headings and lines, this bounds the work of one statement.
+const max_companies = 500
+
 data Details is Json { name: Name, currency: Currency }
 
 fn put_company(_: Controller, edit tx: Tx, company: Code, details: Details) {
+  others = row.required(tx.one<Int>("select count(*) from company where code <> {company}"))
+  if others >= max_companies {
+    fail error.conflict("There can be up to {max_companies} companies.", code: "too_many")
+  }
+
   tx.execute("""
     insert into company (code, name, currency)
     values ({company}, {details.name}, {details.currency})
     on conflict (code) do update set name = excluded.name, currency = excluded.currency
     """)
+}
+
+// This is for a company that was added by mistake. If any row refers to it, the reply is a 409.
+fn delete_company(_: Controller, edit tx: Tx, company: Code) {
+  tx.must_change("delete from company where code = {company}")
 }
 
 pub fn find(edit tx: Tx, code: Code) -> Company {

@@ -4,6 +4,7 @@ import json { Json }
 import sql { Row }
 import server/db { Tx }
 import server/http { SignedIn }
+import server/row
 import server/verbs { Verbs }
 import ./access { Bookkeeper, Controller }
 import ./companies
@@ -24,9 +25,16 @@ pub fn in_order(edit tx: Tx) -> List<Heading> {
   tx.all<Heading>("select * from heading order by kind = 'expense', code")
 }
 
+const max_headings = 500
+
 data Details is Json { name: Name, kind: Kind }
 
 fn put_heading(_: Controller, edit tx: Tx, heading: Code, details: Details) {
+  others = row.required(tx.one<Int>("select count(*) from heading where code <> {heading}"))
+  if others >= max_headings {
+    fail error.conflict("There can be up to {max_headings} headings.", code: "too_many")
+  }
+
   tx.execute("""
     insert into heading (code, name, kind) values ({heading}, {details.name}, {details.kind})
     on conflict (code) do update set name = excluded.name, kind = excluded.kind
@@ -48,7 +56,7 @@ fn list_mappings(keeper: Bookkeeper, edit tx: Tx) -> Listed {
   rows = tx.all<MappingRow>(
     "select * from mapping where company = {keeper.company} order by local_heading"
   )
-  Listed { mappings: Map.of(rows, row => (row.local_heading, row.group_heading)) }
+  Listed { mappings: Map.of(rows, saved => (saved.local_heading, saved.group_heading)) }
 }
 
 // A null removes a mapping, and a local heading that's left out keeps its own.

@@ -37,11 +37,18 @@ fn add_routes(edit router: http.Router<Text>) {
   router.ignore_idempotency_keys()
   companies.add_routes(edit router)
   accounts.add_routes(edit router)
-  stakes.add_routes(edit router)
-  submissions.add_routes(edit router)
-  headings.add_routes(edit router)
   rates.add_routes(edit router)
-  statements.add_routes(edit router)
+  router.with(http.Options { max_body: 4 << 20 }, group => {
+    headings.add_routes(edit group)
+    submissions.add_routes(edit group)
+  })
+
+  // These leave room for the largest group that the quotas allow, which slow/largest.py tries.
+  router.with(http.Options { cpu: 30s, memory: 2 << 30, time_limit: 3m }, group => {
+    stakes.add_routes(edit group)
+    statements.add_routes(edit group)
+  })
+
   router.health("/healthz", () => true)
 }
 
@@ -55,7 +62,7 @@ pub fn main() {
     fail config.invalid("ADMIN_TOKEN", "it's under 16 bytes, so it could be guessed")
   }
 
-  http_config = http.Config { max_body: 2 << 20, staff_role: Int(Role.controller) }
+  http_config = http.Config { max_body: 65_536, staff_role: Int(Role.controller) }
 
   // Check the settings first, since a migration can't be undone.
   http_config.validate(host)
