@@ -14,3 +14,17 @@
 5. A month isn't finalized while a submission, an exchange rate or a heading's mapping is missing.
 6. A final statement never changes, and nor do the submissions behind it.
 7. An accountant sees and changes only their own companies' figures, and only a controller sets mappings, rates and shares.
+
+## Other rules
+- Membership and shares go by whole months. A head's share is multiplied along each chain of members, and the chains are added, rounding down at the 16th place of a percent.
+- No company may own a part of itself in any month, even through others. A company's stakes come to 100% at most, and it has up to 100 owners, with percentages of up to 4 places.
+- Every currency has two places. Each line is translated by itself, and half a cent goes away from zero.
+- A rate is for one month and one direction, and is never inverted or chained. A member in another currency needs one even if it has no lines. It's above 0, at most 100,000,000, and has up to 10 places.
+- A submission with no lines counts as submitted. One that repeats a kind, heading and counterparty is refused, as is an unknown counterparty, the company itself, or another currency than the company's.
+- An amount may be negative, and is under 10^15 in size. If a group's translated lines come to more than 10^16, ignoring signs, its statement gets 422.
+- Local headings are matched exactly, and a line of zero needs a mapping too. Mappings aren't dated, so a change reaches every month that isn't final.
+- A line keeps its effect on profit under any heading, so income that's mapped to an expense heading lowers that expense.
+- A statement has a row for every heading: income first, and then by code. Its columns are the head, and then the members by code.
+- Each group is finalized separately, and that locks its members' submissions for the month. Rates, mappings and shares can still change, so a parent that's finalized later may use other ones than its subgroup did.
+- A company's currency is fixed once it has submitted. A company or a heading can be deleted only while nothing refers to it. A final statement keeps its own copy of the headings.
+- Codes are 1 to 40 of a-z, 0-9, - and _, and names are up to 100 characters. There can be 500 companies, 500 headings, and 2,000 lines in a submission.

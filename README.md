@@ -1,3 +1,84 @@
 # Group Profit Consolidation
 
-An HTTP service on Postgres that combines subsidiaries' monthly results into one profit statement.
+An HTTP service on Postgres that combines subsidiaries' monthly results into one profit statement. It translates currencies, regroups local headings, removes trade between members, and sets aside the minority owners' share. NOTES.md has the accounting choices that it makes.
+
+## Running it
+
+Build it with `stet release`. Set DATABASE_URL to an empty database on Postgres 14 or later, and then:
+
+    export ADMIN_TOKEN=$(openssl rand -hex 16)
+    out/main &
+
+It listens on 127.0.0.1:8080, unless HOST or PORT is set. ADMIN_TOKEN signs in the first controller, `admin`.
+
+## A first month
+
+A parent owns 80% of a British company, which sells to it.
+
+    api() { curl -sS -X "$1" "127.0.0.1:8080$2" -H "Authorization: Bearer $ADMIN_TOKEN" ${3:+--json "$3"}; }
+    api PUT /companies/hq '{"name": "Acme SA", "currency": "EUR"}'
+    api PUT /companies/uk '{"name": "Acme Ltd", "currency": "GBP"}'
+    api PUT /companies/uk/owners/2027-01 '{"owners": [{"owner": "hq", "percent": 80}]}'
+    api PUT /headings/sales '{"name": "Sales", "kind": "income"}'
+    api PUT /headings/costs '{"name": "Costs", "kind": "expense"}'
+    api PATCH /companies/hq/mappings '{"mappings": {"Ventes": "sales", "Achats": "costs"}}'
+    api PATCH /companies/uk/mappings '{"mappings": {"Turnover": "sales", "Wages": "costs"}}'
+    api PUT /rates/2027-01/GBP/EUR '{"rate": 1.25}'
+    api PUT /companies/hq/submissions/2027-01 '{"currency": "EUR", "lines": [
+      {"kind": "income", "heading": "Ventes", "amount": 1000},
+      {"kind": "expense", "heading": "Achats", "amount": 250, "counterparty": "uk"}]}'
+    api PUT /companies/uk/submissions/2027-01 '{"currency": "GBP", "lines": [
+      {"kind": "income", "heading": "Turnover", "amount": 200, "counterparty": "hq"},
+      {"kind": "expense", "heading": "Wages", "amount": 120}]}'
+    api POST /groups/hq/statements/2027-01/finalize
+    api GET /groups/hq/statements/2027-01/csv
+
+| Final for 2027-01 in EUR | Acme SA | Acme Ltd | Removals | Total |
+|-|-:|-:|-:|-:|
+| Sales | 1000.00 | 250.00 | -250.00 | 1000.00 |
+| Total income | 1000.00 | 250.00 | -250.00 | 1000.00 |
+| Costs | -250.00 | -150.00 | 250.00 | -150.00 |
+| Total expenses | -250.00 | -150.00 | 250.00 | -150.00 |
+| Profit | 750.00 | 100.00 | 0.00 | 850.00 |
+| Less minority owners | 0.00 | -20.00 | 0.00 | -20.00 |
+| Profit for the group's owners | 750.00 | 80.00 | 0.00 | 830.00 |
+
+## Routes
+
+Each needs a bearer token, apart from `GET /healthz`. A controller may call them all. An accountant may list companies, headings and rates, and call those marked * for their own companies. A refusal is `{"error": …}`, often with a `code` and a `field`.
+
+| Route | Body, and what it does |
+|-|-|
+| `GET /accounts`, `PUT` or `DELETE /accounts/:name` | `{"role": "accountant", "companies": ["uk"]}`, or the role `controller` |
+| `POST /accounts/:name/token` | Returns a new `token`, and ends the last one |
+| `GET /companies`, `PUT` or `DELETE /companies/:company` | `{name, currency}` |
+| `GET /companies/:company/owners`, `PUT` or `DELETE …/owners/:month` | `{owners: [{owner, percent}]}`: all of its registered owners from that month on, until its next entry |
+| `GET /headings`, `PUT` or `DELETE /headings/:heading` | `{name, kind}`, where the kind is `income` or `expense` |
+| `GET`* or `PATCH /companies/:company/mappings` | `{mappings: {local heading: group heading}}`. A null removes one, and those left out stay |
+| `GET /rates/:month`, `PUT` or `DELETE /rates/:month/:from/:to` | `{rate}`: what one unit of `from` is worth in `to` |
+| `GET`* `/companies/:company/submissions`, `GET`* or `PUT`* `…/submissions/:month` | `{currency, lines: [{kind, heading, amount, counterparty}]}` replaces the month. Give a `counterparty` whenever the buyer or seller is a registered company |
+| `GET /groups/:head/statements/:month` | The report on the group that any company heads, in that company's currency |
+| `GET /groups/:head/statements/:month/csv` | Its table, or 409 if it's incomplete |
+| `POST /groups/:head/statements/:month/finalize` | The final report, with 201, or 200 for a repeat. It's 409 if it's incomplete, or if you pass a draft's `?fingerprint=` and the statement has changed since |
+
+A report's `status` is `incomplete`, `draft` or `final`. An incomplete one has `missing`, which lists `submissions`, `rates` and `mappings`. The others have a `statement`, with:
+- `currency`, and `columns`, which has each member with its `rate` and `percent_owned`.
+- `rows`, which has the figures for each heading, and the figures `income`, `expenses`, `profit`, `minority` and `owners`. Figures are `{companies, removals, total}`, with `companies` in the order of `columns`. Expenses are negative, so the table adds down too.
+- `unmatched_trade`, which has `{seller, buyer, sold, bought}` wherever two members disagree.
+
+## What's proved
+
+For any books that produce a statement:
+- Every row adds across exactly, in whole cents.
+- A company's cell is the sum of its lines that are mapped to that heading, each translated to the nearest cent.
+- A heading's removals are exactly its lines whose counterparty is a member too. The group's profit is exactly what its members earned from outsiders.
+- In each company's column, the minority's share is the nearest cent to their percentage of the profit shown. The two kinds of owner together get exactly the group's profit, and a wholly owned group sets nothing aside.
+
+Books are reported as incomplete exactly when a member lacks a submission, a rate or a mapping. A statement is only finalized from complete books that were read in the same transaction. A company other than the head is found to be a member exactly when members hold more than half of it.
+
+## What's checked at run time, or only tested
+
+- Each statement checks that income and expenses add down to the profit.
+- The database refuses to change a final statement, or to replace a submission that's in one.
+- These are only tested: loading the right members, rates, mappings and lines from the database; shares through several companies; unmatched trade and its effect on the minority's removals; which things `missing` names; that no sum overflows; the JSON and the CSV; and who may do what. The tests include races, crashes, and a model in exact fractions that's compared with the running server.
+- The largest group that the quotas allow has a million lines. Its statement took about 8 s and 1.6 GB, in slow/largest.sh.
