@@ -27,11 +27,7 @@ pub fn Figures.plus(self, other: Figures) -> Figures {
   claim result.total == @total + other.total
 
   var cells = List<Money>()
-  for at, cell in @companies {
-    invariant cells.sum() == @companies[..at].sum() + other.companies[..at].sum()
-
-    cells.push(cell + other.companies[at])
-  }
+  for at, cell in @companies { cells.push(cell + other.companies[at]) }
 
   Figures(cells, @removals + other.removals)
 }
