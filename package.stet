@@ -5,6 +5,7 @@ limits src/main.stet
   may listen on ($HOST or 127.0.0.1):($PORT or 8080)
   may connect to $DATABASE_URL
 
-  // One file says which rows a statement can reach. Plain SQL can reach any (stet doc POSTGRES).
+  // One file says who can reach accounts and figures, and one saves final statements.
   only src/access may use server/tables
+  only src/finals may use src/access.final_statements
   nobody may use db.unchecked

@@ -26,6 +26,9 @@ pub data Books {
 }
 
 fn Member.submitted(self) -> [Line] {
+  // The statement's claims are about these lines, so they have to be all that was submitted.
+  claim if @lines is some(lines) { result == lines } else { result.is_empty() }
+
   if @lines is some(lines) { lines } else { [] }
 }
 
