@@ -59,7 +59,7 @@ Each needs a bearer token, apart from `GET /healthz`. A controller may call them
 | `GET`* `/companies/:company/submissions`, `GET`* or `PUT`* `…/submissions/:month` | `{currency, lines: [{kind, heading, amount, counterparty}]}` replaces the month. Give a `counterparty` whenever the buyer or seller is a registered company |
 | `GET /groups/:head/statements/:month` | The report on the group that any company heads, in that company's currency |
 | `GET /groups/:head/statements/:month/csv` | Its table, or 409 if it's incomplete |
-| `POST /groups/:head/statements/:month/finalize` | The final report, with 201, or 200 for a repeat. It's 409 if it's incomplete, or if you pass a draft's `?fingerprint=` and the statement has changed since |
+| `POST /groups/:head/statements/:month/finalize` | The final report, with 201, or 200 for a repeat. It's 409 if it's incomplete, or if you pass a draft's `?fingerprint=` and the statement has changed since. Any other name in the query, or a body other than `{}`, gets 400 |
 
 A report's `status` is `incomplete`, `draft` or `final`. An incomplete one has `missing`, which lists `submissions`, `rates` and `mappings`. The others have a `statement`, with:
 - `currency`, and `columns`, which has each member with its `rate` and `percent_owned`.

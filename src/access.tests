@@ -17,7 +17,7 @@ fn set_up_company(name: Str) -> Customer {
     "NAME",
     name,
   )
-  for month in ["2027-01", "2027-02"] {
+  for month in ["2026-12", "2027-01", "2027-02"] {
     expect accountant.put("/companies/{name}/submissions/{month}", body).status() == 204
   }
 
@@ -29,6 +29,9 @@ fn set_up_company(name: Str) -> Customer {
   set("/rates/2027-01/GBP/EUR", `{"rate":1.25}`)
   _ = accountant.get("/rates/2027-01")
   _ = admin().get("/groups/{name}/statements/2027-01")
+  december = "/groups/{name}/statements/2026-12"
+  reviewed = admin().get(december).text_at("fingerprint")
+  expect admin().post("{december}/finalize?fingerprint={reviewed}", "").status() == 201
   Customer {
     people: [accountant],
     staff: [admin()],

@@ -4,6 +4,7 @@ import error
 import json { Json }
 import sha256
 import time { YearMonth }
+import url
 import server/db { Tx }
 import server/http
 import server/sheets
@@ -61,6 +62,28 @@ fn Reviewed.check(self, statement: Statement) {
   }
 }
 
+data NoFields is Json {}
+
+// The library ignores a query's unknown names, and a body that no handler reads. A fingerprint that
+// was misspelled or sent as the body would then finalize a draft that nobody had reviewed.
+fn refuse_unread_input(request: http.Request, body: http.Body) {
+  (_, query) = request.target().cut('?')
+  for param in url.parse_query(query else "") {
+    if param.name != "fingerprint" {
+      refusal = error.bad_request("Only a fingerprint may be given.", code: "unknown_parameter")
+      fail error.with_field(refusal, param.name)
+    }
+  }
+
+  if body.bytes.is_empty() { return }
+  _ = json.decode_strict<NoFields>(body.bytes) catch _ {
+    fail error.bad_request(
+      "A fingerprint goes in the query, not the body.",
+      code: "unexpected_body",
+    )
+  }
+}
+
 // A repeat gets the statement that was saved the first time.
 fn finalize(
   controller: Controller,
@@ -68,7 +91,10 @@ fn finalize(
   head: Code,
   month: YearMonth,
   reviewed: Reviewed,
+  request: http.Request,
+  body: http.Body,
 ) -> http.Response {
+  refuse_unread_input(request, body)
   if finals.find(edit tx, controller, head, month) is some(saved) {
     reviewed.check(saved.statement)
     return reply(200, :final(saved))

@@ -246,3 +246,29 @@ test "a controller can insist on the draft that they reviewed" {
     expect admin().post(path + reviewed, "").status() == 409
   })
 }
+
+test "a fingerprint that's misspelled or misplaced finalizes nothing" {
+  with_group(() => {
+    path = "{january}/finalize"
+    latest = admin().get(january).text_at("fingerprint")
+    misspelled = admin().post("{path}?fingerprnt=00", "")
+    expect misspelled.status() == 400 and misspelled.text_at("field") == "fingerprnt"
+    for query in [
+      "Fingerprint=00",
+      "00",
+      "=00",
+      "?fingerprint=00",
+      "fingerprint={latest}&fingerprnt=00",
+      "fingerprint=00&fingerprint={latest}",
+    ] {
+      expect admin().post("{path}?{query}", "").status() == 400
+    }
+
+    expect admin().post(path, `{"fingerprint":"00"}`).text_at("code") == "unexpected_body"
+    expect admin().post(path, "fingerprint=00", :form).text_at("code") == "unexpected_body"
+    expect admin().get(january).text_at("status") == "draft"
+
+    // Some clients send an empty object with every POST.
+    expect admin().post("{path}?fingerprint={latest}", `{}`).status() == 201
+  })
+}
