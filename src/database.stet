@@ -2,6 +2,13 @@
 import server/db
 import server/db_rules
 
+// These are parts of steps that have run, so never edit them.
+const old_is_open: Literal =
+  "not exists (select 1 from final_member where company = old.company and month = old.month)"
+
+const new_is_open: Literal =
+  "not exists (select 1 from final_member where company = new.company and month = new.month)"
+
 pub type Migrations {}
 
 // At startup the server runs any of these that it hasn't run before. To change a table, add a step
@@ -125,5 +132,13 @@ pub Migrations is db.Schema {
     ),
     db_rules.on_update("final_never_changes", "final_statement", "false"),
     db_rules.on_delete("final_never_goes", "final_statement", "false"),
+
+    // A row of final_member locks a submission and its lines.
+    db_rules.on_update("locked_submission_never_changes", "submission", old_is_open),
+    db_rules.on_delete("locked_submission_never_goes", "submission", old_is_open),
+    db_rules.on_insert("locked_lines_never_grow", "line", new_is_open),
+    db_rules.on_update("locked_line_never_changes", "line", old_is_open),
+    db_rules.on_update("line_never_moves_into_lock", "line", new_is_open),
+    db_rules.on_delete("locked_line_never_goes", "line", old_is_open),
   ]
 }

@@ -197,11 +197,68 @@ test "the database refuses to change a final statement, or to drop its submissio
   with_group(() => {
     expect finalize_january().status() == 201
     with db.Pool = db.new_pool(), db.Db = test_db.of_scene() {
-      expect db.execute("update submission set submitted_by = 'ann'") == 3
+      expect db.execute("update company set name = 'Renamed'") == 4
       expect db.execute("update final_statement set statement = ''") fails error.Error { .. }
+      expect db.execute("update final_statement set finalized_by = 'ann'") fails error.Error { .. }
       expect db.execute("delete from final_statement") fails error.Error { .. }
       expect db.execute("delete from submission") fails error.Error { .. }
     }
+  })
+}
+
+type Tampering =
+  | rename_sender
+  | replace_whole
+  | add_line
+  | edit_line
+  | drop_line
+  | move_out
+  | move_in
+
+// Changes a company's January directly, as another program or a faulty route might.
+fn tamper(how: Tampering, company: Str) {
+  _ = match how {
+    :rename_sender => db.execute(
+      "update submission set submitted_by = 'ann' where company = {company} and month = '2027-01'"
+    )
+    :replace_whole => db.execute("""
+      with gone as (delete from submission where company = {company} and month = '2027-01' returning *)
+      insert into submission select company, month, currency, 'ann', now() from gone
+      """)
+    :add_line =>
+      db.execute("insert into line values ({company}, '2027-01', 9, 'income', 'Sold', 1, null)")
+    :edit_line =>
+      db.execute("update line set amount = 1 where company = {company} and month = '2027-01'")
+    :drop_line => db.execute("delete from line where company = {company} and month = '2027-01'")
+    :move_out => db.execute("""
+      update line set month = '2027-02', position = position + 9
+      where company = {company} and month = '2027-01'
+      """)
+    :move_in => db.execute("""
+      update line set month = '2027-01', position = position + 99
+      where company = {company} and month = '2027-02'
+      """)
+  }
+}
+
+test "the database refuses any change to a locked submission, and allows it in an open one" {
+  with_group(() => {
+    for (company, currency) in [("hq", "EUR"), ("shop", "GBP")] {
+      body = `{"currency":"XXX","lines":[{"kind":"income","heading":"Sold","amount":1}]}`
+      set("/companies/{company}/submissions/2027-02", body.replace("XXX", currency))
+    }
+
+    expect finalize_january("shop").status() == 201
+    locked = admin().get("/companies/shop/submissions/2027-01").body
+    open = admin().get("/companies/hq/submissions/2027-01").body
+    how = each(Tampering.all)
+    with db.Pool = db.new_pool(), db.Db = test_db.of_scene() {
+      expect tamper(how, "shop") fails error.Error { .. }
+      tamper(how, "hq")
+    }
+
+    expect admin().get("/companies/shop/submissions/2027-01").body == locked
+    expect admin().get("/companies/hq/submissions/2027-01").body != open
   })
 }
 
