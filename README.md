@@ -79,6 +79,6 @@ Books are reported as incomplete exactly when a member lacks a submission, a rat
 ## What's checked at run time, or only tested
 
 - Each statement checks that income and expenses add down to the profit.
-- The database refuses to change a final statement, or a submission that's in one, or any of that submission's lines.
+- The database refuses to change a final statement, or a submission that's in one, or any of that submission's lines. It also checks that a final statement locks the submissions of exactly its columns, so a lock can't be left out, moved or removed.
 - These are only tested: loading the right members, rates, mappings and lines from the database; shares through several companies; unmatched trade and its effect on the minority's removals; which things `missing` names; that no sum overflows; the JSON and the CSV; and who may do what. The tests include races, crashes, and a model in exact fractions that's compared with the running server.
 - The largest group that the quotas allow has a million lines. Its statement took about 8 s and 1.6 GB, in slow/largest.sh.

@@ -140,5 +140,21 @@ pub Migrations is db.Schema {
     db_rules.on_update("locked_line_never_changes", "line", old_is_open),
     db_rules.on_update("line_never_moves_into_lock", "line", new_is_open),
     db_rules.on_delete("locked_line_never_goes", "line", old_is_open),
+
+    // Since a final statement never changes, this also keeps each lock from moving or going.
+    db.step("index_final_member", "create index on final_member (head, month)"),
+    db_rules.always(
+      "final_locks_its_columns",
+      "final_statement",
+      """
+        array(select company from final_member
+          where final_member.head = final_statement.head
+            and final_member.month = final_statement.month
+          order by 1)
+        = array(select (member ->> 'code') collate "C"
+          from json_array_elements(final_statement.statement::json -> 'columns') member
+          order by 1)
+        """,
+    ),
   ]
 }

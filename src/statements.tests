@@ -1,8 +1,11 @@
 import keys
+import sql
 import tasks
 import server/db
 import server/scenarios { Reply, kill, start, wait }
 import server/test_db
+import ./database
+import ./main
 import ./scenes {
   add_accountant, add_company, add_headings, admin, map, set, set_owner, submit, test_keys,
   with_server,
@@ -259,6 +262,46 @@ test "the database refuses any change to a locked submission, and allows it in a
 
     expect admin().get("/companies/shop/submissions/2027-01").body == locked
     expect admin().get("/companies/hq/submissions/2027-01").body != open
+  })
+}
+
+test "the database keeps a lock on each of a final statement's columns, and on no other" {
+  with_group(() => {
+    expect finalize_january("uk").status() == 201
+    with db.Pool = db.new_pool(), db.Db = test_db.of_scene() {
+      expect db.execute("delete from final_member") fails error.Error { .. }
+      expect db.execute("delete from final_member where company = 'shop'") fails error.Error { .. }
+      expect db.execute(
+        "update final_member set company = 'hq' where company = 'shop'"
+      ) fails error.Error { .. }
+      expect db.execute(
+        "insert into final_member values ('uk', '2027-01', 'hq')"
+      ) fails error.Error { .. }
+      expect db.execute("truncate final_member") fails error.Error { .. }
+      expect db.execute("truncate line") fails error.Error { .. }
+
+      // This is a statement that's saved without its locks.
+      expect db.execute(
+        "insert into final_statement select 'hq', month, statement, 'ann', now() from final_statement"
+      ) fails error.Error { .. }
+    }
+
+    expect submit("shop", "GBP", []).status() == 409 and submit("hq", "EUR", []).status() == 204
+  })
+}
+
+test "a database that already has a final statement takes the rules on its locks" {
+  inserts: List<Sql> = [
+    "insert into company values ('hq', 'HQ', 'EUR')",
+    "insert into submission values ('hq', '2027-01', 'EUR', 'ann', now())",
+    `insert into final_statement values ('hq', '2027-01', '{"columns":[{"code":"hq"}]}', 'ann', now())`,
+    "insert into final_member values ('hq', '2027-01', 'hq')",
+  ]
+  test_db.run(main.main, database.Migrations.steps[..10], inserts: inserts, () => {
+    expect submit("hq", "EUR", []).text_at("code") == "month_is_final"
+    with db.Pool = db.new_pool(), db.Db = test_db.of_scene() {
+      expect db.execute("delete from final_member") fails error.Error { .. }
+    }
   })
 }
 
