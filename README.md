@@ -74,7 +74,7 @@ For any books that produce a statement:
 - A heading's removals are exactly its lines whose counterparty is a member too. The group's profit is exactly what its members earned from outsiders.
 - In each company's column, the minority's share is the nearest cent to their percentage of the profit shown. The two kinds of owner together get exactly the group's profit, and a wholly owned group sets nothing aside.
 
-Books are reported as incomplete exactly when a member lacks a submission, a rate or a mapping. A statement is only finalized from complete books that were read in the same transaction. A company other than the head is found to be a member exactly when members hold more than half of it.
+Books are reported as incomplete exactly when a member lacks a submission, a rate or a mapping. Complete books are refused exactly when their translated lines come to more than 10^16, ignoring signs. A statement is only finalized from complete books that were read in the same transaction. A company other than the head is found to be a member exactly when members hold more than half of it.
 
 ## What's checked at run time, or only tested
 

@@ -115,6 +115,7 @@ pub type Outcome = incomplete(Missing) | complete(Statement)
 
 pub fn consolidate(books: Books) -> Outcome {
   claim if not is_complete(books) { succeeds and result is :incomplete(_) }
+  claim if is_complete(books) { fails == postings.is_too_large(gross(books)) }
   claim if is_complete(books) and succeeds { result is :complete(_) }
   claim if succeeds and result is :complete(statement) {
     shows(statement, books) and divides_profit(statement, books)
@@ -126,10 +127,12 @@ pub fn consolidate(books: Books) -> Outcome {
 
 fn statement_of(books: Books) -> Statement {
   proved require is_complete(books)
+  claim fails == postings.is_too_large(gross(books))
   claim if succeeds { shows(result, books) }
   claim if succeeds { divides_profit(result, books) }
 
   ledgers = ledgers_of(books)
+  proof sums_agree(ledgers, books)
   check_size(ledgers)
 
   cells = worksheet.heading_rows(ledgers, books.headings.map(heading => heading.code))
@@ -139,8 +142,6 @@ fn statement_of(books: Books) -> Statement {
   expenses = subtotal(rows, :expense, ledgers.size)
   profit = worksheet.profit_row(ledgers)
   if income.plus(expenses) != profit { panic("every mapping leads to one of the headings") }
-
-  proof sums_agree(ledgers, books)
 
   unmatched_trade = trades.unmatched(ledgers)
   division = minority.divide(profit, ledgers, trades.excess_by_seller(unmatched_trade))
@@ -159,11 +160,14 @@ fn statement_of(books: Books) -> Statement {
 
 fn ledgers_of(books: Books) -> List<Ledger> {
   claim if succeeds { are_posted(result, books) }
+  claim if fails { postings.is_too_large(gross(books)) }
 
   books.members.map(member => ledger_of(member, books))
 }
 
 fn ledger_of(member: Member, books: Books) -> Ledger {
+  claim if fails { postings.is_too_large(gross_of(member, books)) }
+
   rate = books.rate_of(member) else panic("the books are complete")
   Ledger {
     company: member.company.code,
@@ -183,8 +187,10 @@ fn column_of(member: Member, books: Books) -> Column {
 const max_gross: Money = 10_000_000_000_000_000
 
 fn check_size(ledgers: [Ledger]) {
-  gross = ledgers.sum(ledger => ledger.postings.sum(posting => i128(posting.amount.units).abs()))
-  if gross > max_gross.units { fail TooLarge {} }
+  claim fails == postings.is_too_large(posted_gross(ledgers))
+
+  size = ledgers.sum(ledger => ledger.postings.sum(posting => i128(posting.amount.units).abs()))
+  if size > max_gross.units { fail TooLarge {} }
 }
 
 fn subtotal(rows: [HeadingRow], kind: Kind, columns: Size) -> Figures {
@@ -204,6 +210,14 @@ spec fn cents_of(line: Line, member: Member, books: Books) -> Int {
   rate = books.rates.get(currency) else return 0
   postings.cents_of(line, rate)
 }
+
+spec fn gross_of(member: Member, books: Books) -> Int {
+  claim result >= 0
+
+  member.submitted().sum(line => cents_of(line, member, books).abs())
+}
+
+spec fn gross(books: Books) -> Int { books.members.sum(member => gross_of(member, books)) }
 
 spec fn is_within_group(line: Line, books: Books) -> Bool {
   any other in books.members { line.counterparty == some(other.company.code) }
@@ -279,8 +293,13 @@ spec fn are_posted(ledgers: [Ledger], books: Books) -> Bool {
     and every at, member in books.members { is_posted(ledgers[at], member, books) }
 }
 
+spec fn posted_gross(ledgers: [Ledger]) -> Int {
+  ledgers.sum(ledger => ledger.postings.sum(posting => posting.amount.units.abs()))
+}
+
 proof fn sums_agree(ledgers: [Ledger], books: Books) {
   require are_posted(ledgers, books)
+  claim posted_gross(ledgers) == gross(books)
   claim every heading: Code {
     every at, member in books.members {
       worksheet.reported_under(heading, ledgers[at].postings) == reported(heading, member, books)

@@ -9,6 +9,9 @@ pub data Posting { kind: Kind, heading: Code, amount: Money, counterparty: Code?
 // The figures come to more than a statement can hold.
 pub data TooLarge {}
 
+// That's 10^16 in whole units, ignoring signs. The claims have their own copy of the limit.
+pub spec fn is_too_large(cents: Int) -> Bool { cents > 1_000_000_000_000_000_000 }
+
 // A line's effect on profit, to the nearest cent. A half goes away from zero.
 pub spec fn cents_of(line: Line, rate: Rate) -> Int {
   one = 10_000_000_000
@@ -21,6 +24,7 @@ pub spec fn cents_of(line: Line, rate: Rate) -> Int {
 // cents that its company's column has.
 fn translate(line: Line, rate: Rate) -> Money {
   claim if succeeds { result.units == cents_of(line, rate) }
+  claim if fails { is_too_large(cents_of(line, rate).abs()) }
 
   // A company that already reports in the statement's currency is shown to the cent.
   claim if rate == 1 { succeeds and result.abs() == line.amount.abs() }
@@ -32,6 +36,10 @@ fn translate(line: Line, rate: Rate) -> Money {
 
 pub fn post(lines: [Line], rate: Rate, mappings: Mappings) -> List<Posting> {
   require every line in lines { mappings.has(line.heading) }
+  claim if fails {
+    any line in lines { is_too_large(cents_of(line, rate).abs()) }
+  }
+
   claim if succeeds {
     result.size == lines.size and every at, line in lines {
       posting = result[at]
