@@ -69,7 +69,8 @@ A report's `status` is `incomplete`, `draft` or `final`. An incomplete one has `
 ## What's proved
 
 For any books that produce a statement:
-- Every row adds across exactly, in whole cents.
+- There's one column for each member, in order, with its own code, name, currency, rate and share.
+- Every row adds across exactly, in whole cents. The income and expense totals add down their headings in every column, and a company's profit is the sum of all its lines.
 - A company's cell is the sum of its lines that are mapped to that heading, each translated to the nearest cent.
 - A heading's removals are exactly its lines whose counterparty is a member too. The group's profit is exactly what its members earned from outsiders.
 - In each company's column, the minority's share is the nearest cent to their percentage of the profit shown. The two kinds of owner together get exactly the group's profit, and a wholly owned group sets nothing aside.

@@ -177,6 +177,8 @@ fn ledger_of(member: Member, books: Books) -> Ledger {
 }
 
 fn column_of(member: Member, books: Books) -> Column {
+  claim shows_column(result, member, books)
+
   Company { code, name, currency } = member.company
   rate = books.rate_of(member) else panic("the books are complete")
   Column { code, name, currency, rate, percent_owned: member.share.text().without_trailing_zeros() }
@@ -194,8 +196,12 @@ fn check_size(ledgers: [Ledger]) {
 }
 
 fn subtotal(rows: [HeadingRow], kind: Kind, columns: Size) -> Figures {
+  claim adds_down(result, rows, kind, columns)
+
   var sum = Figures.zero(columns)
-  for row in rows {
+  for at, row in rows {
+    invariant adds_down(sum, rows[..at], kind, columns)
+
     if row.heading.kind == kind { sum = sum.plus(row.figures) }
   }
 
@@ -240,6 +246,10 @@ spec fn traded_within(heading: Code, member: Member, books: Books) -> Int {
   })
 }
 
+spec fn earned(member: Member, books: Books) -> Int {
+  member.submitted().sum(line => cents_of(line, member, books))
+}
+
 spec fn earned_outside(member: Member, books: Books) -> Int {
   member.submitted()
     .sum(line => if is_within_group(line, books) { 0 } else { cents_of(line, member, books) })
@@ -254,12 +264,49 @@ spec fn shows_row(figures: Figures, heading: Code, books: Books) -> Bool {
       == -books.members.sum(member => traded_within(heading, member, books))
 }
 
+spec fn shows_column(column: Column, member: Member, books: Books) -> Bool {
+  company = member.company
+  (column.code, column.name, column.currency) == (company.code, company.name, company.currency)
+    and if company.currency == books.currency {
+      column.rate == 1
+    } else {
+      books.rates.get(company.currency) == some(column.rate)
+    }
+    and column.percent_owned == member.share.text().without_trailing_zeros()
+}
+
+spec fn cell_of(figures: Figures, at: Int) -> Int {
+  if figures.companies.get(at) is some(cell) { cell.units } else { 0 }
+}
+
+// Whether each of `sum`'s figures is the total of those above it, in the rows of one kind.
+spec fn adds_down(sum: Figures, rows: [HeadingRow], kind: Kind, columns: Int) -> Bool {
+  sum.companies.size == columns
+    and every at, cell in sum.companies {
+      cell.units
+        == rows.sum(row => if row.heading.kind == kind { cell_of(row.figures, at) } else { 0 })
+    }
+    and sum.removals.units
+      == rows.sum(row => if row.heading.kind == kind { row.figures.removals.units } else { 0 })
+}
+
+spec fn shows_profit(profit: Figures, books: Books) -> Bool {
+  profit.companies.size == books.members.size
+    and every at, member in books.members { profit.companies[at].units == earned(member, books) }
+    and profit.total.units == books.members.sum(member => earned_outside(member, books))
+}
+
 pub spec fn shows(statement: Statement, books: Books) -> Bool {
-  statement.rows.size == books.headings.size
+  statement.currency == books.currency
+    and statement.columns.size == books.members.size
+    and every at, member in books.members { shows_column(statement.columns[at], member, books) }
+    and statement.rows.size == books.headings.size
     and every at, row in statement.rows {
       row.heading == books.headings[at] and shows_row(row.figures, row.heading.code, books)
     }
-    and statement.profit.total.units == books.members.sum(member => earned_outside(member, books))
+    and adds_down(statement.income, statement.rows, :income, books.members.size)
+    and adds_down(statement.expenses, statement.rows, :expense, books.members.size)
+    and shows_profit(statement.profit, books)
 }
 
 spec fn divides_profit(statement: Statement, books: Books) -> Bool {
@@ -300,6 +347,10 @@ spec fn posted_gross(ledgers: [Ledger]) -> Int {
 proof fn sums_agree(ledgers: [Ledger], books: Books) {
   require are_posted(ledgers, books)
   claim posted_gross(ledgers) == gross(books)
+  claim every at, member in books.members {
+    ledgers[at].postings.sum(posting => posting.amount.units) == earned(member, books)
+  }
+
   claim every heading: Code {
     every at, member in books.members {
       worksheet.reported_under(heading, ledgers[at].postings) == reported(heading, member, books)

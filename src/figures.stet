@@ -24,6 +24,7 @@ pub fn Figures.plus(self, other: Figures) -> Figures {
   require @companies.size == other.companies.size
   claim result.companies.size == @companies.size
   claim every at, cell in result.companies { cell == @companies[at] + other.companies[at] }
+  claim result.removals == @removals + other.removals
   claim result.total == @total + other.total
 
   var cells = List<Money>()
