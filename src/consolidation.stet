@@ -144,7 +144,9 @@ fn statement_of(books: Books) -> Statement {
   if income.plus(expenses) != profit { panic("every mapping leads to one of the headings") }
 
   unmatched_trade = trades.unmatched(ledgers)
-  division = minority.divide(profit, ledgers, trades.excess_by_seller(unmatched_trade))
+  excess = trades.excess_by_seller(unmatched_trade)
+  proof set_aside_agrees(profit, excess, ledgers, books)
+  division = minority.divide(profit, ledgers, excess)
   Statement {
     currency: books.currency,
     columns: books.members.map(member => column_of(member, books)),
@@ -309,15 +311,37 @@ pub spec fn shows(statement: Statement, books: Books) -> Bool {
     and shows_profit(statement.profit, books)
 }
 
-spec fn divides_profit(statement: Statement, books: Books) -> Bool {
+// A member's profit, with its sales to other members at what those say that they paid.
+spec fn really_made(seller: Member, books: Books) -> Int {
+  earned(seller, books)
+    - books.members.sum(member => sides_of_sales(seller.company.code, member, books))
+}
+
+// A purchase is negative, so the two sides of a sale come to nothing if they agree.
+spec fn sides_of_sales(seller: Code, member: Member, books: Books) -> Int {
+  member.submitted().sum(line => {
+    is_by_seller = match line.kind {
+      :income => member.company.code == seller
+      :expense => line.counterparty == some(seller)
+    }
+
+    if is_by_seller and is_within_group(line, books) { cents_of(line, member, books) } else { 0 }
+  })
+}
+
+pub spec fn divides_profit(statement: Statement, books: Books) -> Bool {
   profit = statement.profit
   deducted = statement.minority
   statement.owners.total.units - deducted.total.units == profit.total.units
+    and figures.is_sum(statement.owners, profit, deducted)
     and profit.companies.size == books.members.size
     and deducted.companies.size == books.members.size
     and every at, member in books.members {
       minority.is_minority_part(-deducted.companies[at].units, profit.companies[at], member.share)
     }
+    and deducted.total.units == -books.members.sum(
+      member => minority.minority_part(really_made(member, books), member.share)
+    )
     and (deducted.total == 0 or any member in books.members { member.share < 100 })
 }
 
@@ -331,6 +355,7 @@ spec fn is_posted(ledger: Ledger, member: Member, books: Books) -> Bool {
       posting = ledger.postings[at]
       posting.amount.units == cents_of(line, member, books)
         and member.mappings.get(line.heading) == some(posting.heading)
+        and posting.kind == line.kind
         and posting.counterparty == line.counterparty
     }
 }
@@ -364,4 +389,33 @@ proof fn sums_agree(ledgers: [Ledger], books: Books) {
 
   claim ledgers.sum(ledger => worksheet.earned_outside(ledger.postings, ledgers))
     == books.members.sum(member => earned_outside(member, books))
+}
+
+proof fn excess_agrees(ledgers: [Ledger], books: Books) {
+  require are_posted(ledgers, books)
+  claim every seller: Code {
+    trades.excess_of(seller, ledgers)
+      == books.members.sum(member => sides_of_sales(seller, member, books))
+  }
+}
+
+proof fn set_aside_agrees(
+  profit: Figures,
+  excess: Map<Code, Money>,
+  ledgers: [Ledger],
+  books: Books,
+) {
+  require are_posted(ledgers, books), shows_profit(profit, books)
+  require every seller: Code {
+    (excess.get(seller) else 0).units == trades.excess_of(seller, ledgers)
+  }
+
+  claim minority.set_aside(profit, ledgers, excess)
+    == books.members.sum(member => minority.minority_part(really_made(member, books), member.share))
+
+  excess_agrees(ledgers, books)
+  prove every at, member in books.members {
+    profit.companies[at].units - (excess.get(ledgers[at].company) else 0).units
+      == really_made(member, books)
+  }
 }

@@ -32,3 +32,11 @@ pub fn Figures.plus(self, other: Figures) -> Figures {
 
   Figures(cells, @removals + other.removals)
 }
+
+pub spec fn is_sum(sum: Figures, first: Figures, second: Figures) -> Bool {
+  sum.companies.size == first.companies.size == second.companies.size
+    and every at, cell in sum.companies {
+      cell.units == first.companies[at].units + second.companies[at].units
+    }
+    and sum.removals.units == first.removals.units + second.removals.units
+}

@@ -29,6 +29,7 @@ claim before finals.save(_, _, head, month, statement) inside db.change {
       and loaded_month == month
       and consolidation.is_complete(loaded)
       and consolidation.shows(statement, loaded)
+      and consolidation.divides_profit(statement, loaded)
   }
 }
 
