@@ -1,4 +1,6 @@
 // Turns a group's books for one month into its statement, or says what's missing from them.
+part proofs/consolidation
+
 import json { Json }
 import sql { Row }
 import ./figures { Figures }
@@ -343,79 +345,4 @@ pub spec fn divides_profit(statement: Statement, books: Books) -> Bool {
       member => minority.minority_part(really_made(member, books), member.share)
     )
     and (deducted.total == 0 or any member in books.members { member.share < 100 })
-}
-
-// ## Why sums over postings are sums over lines
-
-spec fn is_posted(ledger: Ledger, member: Member, books: Books) -> Bool {
-  ledger.company == member.company.code
-    and ledger.share == member.share
-    and ledger.postings.size == member.submitted().size
-    and every at, line in member.submitted() {
-      posting = ledger.postings[at]
-      posting.amount.units == cents_of(line, member, books)
-        and member.mappings.get(line.heading) == some(posting.heading)
-        and posting.kind == line.kind
-        and posting.counterparty == line.counterparty
-    }
-}
-
-spec fn are_posted(ledgers: [Ledger], books: Books) -> Bool {
-  ledgers.size == books.members.size
-    and every at, member in books.members { is_posted(ledgers[at], member, books) }
-}
-
-spec fn posted_gross(ledgers: [Ledger]) -> Int {
-  ledgers.sum(ledger => ledger.postings.sum(posting => posting.amount.units.abs()))
-}
-
-proof fn sums_agree(ledgers: [Ledger], books: Books) {
-  require are_posted(ledgers, books)
-  claim posted_gross(ledgers) == gross(books)
-  claim every at, member in books.members {
-    ledgers[at].postings.sum(posting => posting.amount.units) == earned(member, books)
-  }
-
-  claim every heading: Code {
-    every at, member in books.members {
-      worksheet.reported_under(heading, ledgers[at].postings) == reported(heading, member, books)
-    }
-  }
-
-  claim every heading: Code {
-    ledgers.sum(ledger => worksheet.internal_under(heading, ledger.postings, ledgers))
-      == books.members.sum(member => traded_within(heading, member, books))
-  }
-
-  claim ledgers.sum(ledger => worksheet.earned_outside(ledger.postings, ledgers))
-    == books.members.sum(member => earned_outside(member, books))
-}
-
-proof fn excess_agrees(ledgers: [Ledger], books: Books) {
-  require are_posted(ledgers, books)
-  claim every seller: Code {
-    trades.excess_of(seller, ledgers)
-      == books.members.sum(member => sides_of_sales(seller, member, books))
-  }
-}
-
-proof fn set_aside_agrees(
-  profit: Figures,
-  excess: Map<Code, Money>,
-  ledgers: [Ledger],
-  books: Books,
-) {
-  require are_posted(ledgers, books), shows_profit(profit, books)
-  require every seller: Code {
-    (excess.get(seller) else 0).units == trades.excess_of(seller, ledgers)
-  }
-
-  claim minority.set_aside(profit, ledgers, excess)
-    == books.members.sum(member => minority.minority_part(really_made(member, books), member.share))
-
-  excess_agrees(ledgers, books)
-  prove every at, member in books.members {
-    profit.companies[at].units - (excess.get(ledgers[at].company) else 0).units
-      == really_made(member, books)
-  }
 }
