@@ -321,14 +321,16 @@ spec fn really_made(seller: Member, books: Books) -> Int {
 
 // A purchase is negative, so the two sides of a sale come to nothing if they agree.
 spec fn sides_of_sales(seller: Code, member: Member, books: Books) -> Int {
-  member.submitted().sum(line => {
-    is_by_seller = match line.kind {
-      :income => member.company.code == seller
-      :expense => line.counterparty == some(seller)
-    }
+  member.submitted().sum(line => side_of_sale(seller, line, member, books))
+}
 
-    if is_by_seller and is_within_group(line, books) { cents_of(line, member, books) } else { 0 }
-  })
+spec fn side_of_sale(seller: Code, line: Line, member: Member, books: Books) -> Int {
+  is_by_seller = match line.kind {
+    :income => member.company.code == seller
+    :expense => line.counterparty == some(seller)
+  }
+
+  if is_by_seller and is_within_group(line, books) { cents_of(line, member, books) } else { 0 }
 }
 
 pub spec fn divides_profit(statement: Statement, books: Books) -> Bool {
@@ -345,4 +347,31 @@ pub spec fn divides_profit(statement: Statement, books: Books) -> Bool {
       member => minority.minority_part(really_made(member, books), member.share)
     )
     and (deducted.total == 0 or any member in books.members { member.share < 100 })
+}
+
+pub spec fn lists_each_member_once(books: Books) -> Bool {
+  books.members.all_distinct(member => member.company.code)
+}
+
+// The profits that minority owners share in add up to what the group earned from outsiders. So
+// whatever members say of their trade with each other, nobody shares in a profit that wasn't made.
+pub proof fn only_real_profit_is_shared(books: Books) {
+  require lists_each_member_once(books)
+  claim books.members.sum(member => really_made(member, books))
+    == books.members.sum(member => earned_outside(member, books))
+
+  prove every member in books.members {
+    books.members.sum(seller => sides_of_sales(seller.company.code, member, books))
+      == earned(member, books) - earned_outside(member, books)
+  } by {
+    internal_lines_have_sellers(member, books)
+  }
+
+  sum_by_rows_or_columns(
+    books.members,
+    books.members,
+    (seller, member) => sides_of_sales(seller.company.code, member, books),
+    seller => earned(seller, books) - really_made(seller, books),
+    member => earned(member, books) - earned_outside(member, books),
+  )
 }
