@@ -22,11 +22,14 @@ import ./stakes
 import ./accounts
 
 // Whichever route saves a final statement, it was made from books that were read in the same
-// transaction, and that lacked nothing.
+// transaction, that are of that month's group, and that lacked nothing.
 claim before finals.save(_, _, head, month, statement) inside db.change {
   any books.load(_, _, loaded_head, loaded_month) returned loaded {
     loaded_head == head
       and loaded_month == month
+      and any stakes.register(_, owned_month) returned register {
+        owned_month == month and books.are_of_group(loaded, register, head)
+      }
       and consolidation.is_complete(loaded)
       and consolidation.shows(statement, loaded)
       and consolidation.divides_profit(statement, loaded)
