@@ -33,6 +33,19 @@ data Draft { fingerprint: Text, statement: Statement }
 fn fingerprint_of(statement: Statement) -> Text { codec.hex(sha256.sha256(json.encode(statement))) }
 
 fn show(controller: Controller, edit tx: Tx, head: Code, month: YearMonth) -> Report {
+  // A draft is made from the books of the group and the month that were asked for.
+  claim if succeeds and result is :draft(draft) {
+    any books.load(_, _, loaded_head, loaded_month) returned loaded {
+      (loaded_head, loaded_month) == (head, month)
+        and consolidation.is_complete(loaded)
+        and consolidation.shows(draft.statement, loaded)
+        and consolidation.divides_profit(draft.statement, loaded)
+    }
+  }
+
+  // A month that's final is never worked out again.
+  claim before books.load(_, _, _, _) { finals.find(_, _, head, month) returned none }
+
   if finals.find(edit tx, controller, head, month) is some(saved) { return :final(saved) }
 
   match take consolidate(books.load(edit tx, controller, head, month)) {
@@ -94,6 +107,19 @@ fn finalize(
   request: http.Request,
   body: http.Body,
 ) -> http.Response {
+  claim before finals.save(_, _, saved_head, saved_month, statement) {
+    (saved_head, saved_month) == (head, month)
+      and refuse_unread_input returned _
+      and if reviewed.fingerprint is some(expected) { expected == fingerprint_of(statement) }
+  }
+
+  // Complete books are never answered with a list of what's missing, or left unsaved.
+  claim if succeeds {
+    after books.load(_, _, _, _) returned loaded {
+      if consolidation.is_complete(loaded) { finals.save returned _ }
+    }
+  }
+
   refuse_unread_input(request, body)
   if finals.find(edit tx, controller, head, month) is some(saved) {
     reviewed.check(saved.statement)
