@@ -75,11 +75,11 @@ For any books that produce a statement:
 - A heading's removals are exactly its lines whose counterparty is a member too. The group's profit is exactly what its members earned from outsiders.
 - In each company's column, the minority's share is the nearest cent to their percentage of the profit shown. Their total is the sum of those shares of what each company really made, with its sales to members at what the buyers report. The two kinds of owner together get exactly the profit in every column, and a wholly owned group sets nothing aside.
 
-Books are reported as incomplete exactly when a member lacks a submission, a rate or a mapping. Complete books are refused exactly when their translated lines come to more than 10^16, ignoring signs. A statement is only finalized from complete books that were read in the same transaction. A company other than the head is found to be a member exactly when members hold more than half of it. The head's share of a member is each owning member's stake times the head's share of that owner, added up.
+Books are reported as incomplete exactly when a member lacks a submission, a rate or a mapping, and `missing` names just those. Complete books are refused exactly when their translated lines come to more than 10^16, ignoring signs. A statement is only finalized from complete books that were read in the same transaction. A company other than the head is found to be a member exactly when members hold more than half of it. The head's share of a member is each owning member's stake times the head's share of that owner, added up.
 
 ## What's checked at run time, or only tested
 
 - Each statement checks that income and expenses add down to the profit.
 - The database refuses to change a final statement, or a submission that's in one, or any of that submission's lines. It also checks that a final statement locks the submissions of exactly its columns, so a lock can't be left out, moved or removed.
-- These are only tested: loading the right members, rates, mappings and lines from the database; the list of unmatched trade; which things `missing` names; that no sum overflows; the JSON and the CSV; and who may do what. The tests include races, crashes, and a model in exact fractions that's compared with the running server.
+- These are only tested: loading the right members, rates, mappings and lines from the database; the list of unmatched trade; that no sum overflows; the JSON and the CSV; and who may do what. The tests include races, crashes, and a model in exact fractions that's compared with the running server.
 - The largest group that the quotas allow has a million lines. Its statement took about 8 s and 1.6 GB, in slow/largest.sh.

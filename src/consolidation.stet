@@ -61,11 +61,40 @@ pub spec fn is_complete(books: Books) -> Bool {
   }
 }
 
+spec fn lacks_rate(member: Member, books: Books) -> Bool {
+  member.company.currency != books.currency and not books.rates.has(member.company.currency)
+}
+
+spec fn lacks_mapping(member: Member, item: Unmapped) -> Bool {
+  item.company == member.company.code
+    and not member.mappings.has(item.heading)
+    and any line in member.submitted() { line.heading == item.heading }
+}
+
+// Whether `missing` has all that these members lack, and nothing else.
+spec fn names_gaps(missing: Missing, members: [Member], books: Books) -> Bool {
+  every code: Code {
+    missing.submissions.has(code)
+      == any member in members { member.company.code == code and member.lines is none }
+  }
+    and every currency: Currency {
+      missing.rates.has(currency) == any member in members {
+        member.company.currency == currency and lacks_rate(member, books)
+      }
+    }
+    and every item: Unmapped {
+      missing.mappings.has(item) == any member in members { lacks_mapping(member, item) }
+    }
+}
+
 fn missing_from(books: Books) -> Missing {
   claim result.is_empty() == is_complete(books)
+  claim names_gaps(result, books.members, books)
 
   var missing = Missing {}
-  for member in books.members {
+  for at, member in books.members {
+    invariant names_gaps(missing, books.members[..at], books)
+
     if member.lines is none { missing.submissions.push(member.company.code) }
     if books.rate_of(member) is none { missing.rates.push_unique(member.company.currency) }
     missing.mappings.append(unmapped_headings(member))
@@ -76,9 +105,16 @@ fn missing_from(books: Books) -> Missing {
 
 fn unmapped_headings(member: Member) -> List<Unmapped> {
   claim result.is_empty() == every line in member.submitted() { member.mappings.has(line.heading) }
+  claim every item: Unmapped { result.has(item) == lacks_mapping(member, item) }
 
   var headings = Set<LocalHeading>()
-  for line in member.submitted() {
+  for at, line in member.submitted() {
+    invariant every heading: LocalHeading {
+      headings.has(heading)
+        == (not member.mappings.has(heading)
+          and any seen in member.submitted()[..at] { seen.heading == heading })
+    }
+
     if not member.mappings.has(line.heading) { headings.add(line.heading) }
   }
 
@@ -117,6 +153,7 @@ pub type Outcome = incomplete(Missing) | complete(Statement)
 
 pub fn consolidate(books: Books) -> Outcome {
   claim if not is_complete(books) { succeeds and result is :incomplete(_) }
+  claim if succeeds and result is :incomplete(missing) { names_gaps(missing, books.members, books) }
   claim if is_complete(books) { fails == postings.is_too_large(gross(books)) }
   claim if is_complete(books) and succeeds { result is :complete(_) }
   claim if succeeds and result is :complete(statement) {
