@@ -81,5 +81,5 @@ Books are reported as incomplete exactly when a member lacks a submission, a rat
 
 - Each statement checks that income and expenses add down to the profit.
 - The database refuses to change a final statement, or a submission that's in one, or any of that submission's lines. It also checks that a final statement locks the submissions of exactly its columns, so a lock can't be left out, moved or removed.
-- These are only tested: loading the right members, rates, mappings and lines from the database; the list of unmatched trade; that no sum overflows; the JSON and the CSV; and who may do what. The tests include races, crashes, and a model in exact fractions that's compared with the running server.
+- These are only tested: loading the right members, rates, mappings and lines from the database; that no sum overflows; the JSON and the CSV; and who may do what. The tests include races, crashes, and a model in exact fractions that's compared with the running server.
 - The largest group that the quotas allow has a million lines. Its statement took about 8 s and 1.6 GB, in slow/largest.sh.

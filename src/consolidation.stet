@@ -183,6 +183,7 @@ fn statement_of(books: Books) -> Statement {
   if income.plus(expenses) != profit { panic("every mapping leads to one of the headings") }
 
   unmatched_trade = trades.unmatched(ledgers)
+  proof differences_agree(unmatched_trade, ledgers, books)
   excess = trades.excess_by_seller(unmatched_trade)
   proof set_aside_agrees(profit, excess, ledgers, books)
   division = minority.divide(profit, ledgers, excess)
@@ -348,6 +349,7 @@ pub spec fn shows(statement: Statement, books: Books) -> Bool {
     and adds_down(statement.income, statement.rows, :income, books.members.size)
     and adds_down(statement.expenses, statement.rows, :expense, books.members.size)
     and shows_profit(statement.profit, books)
+    and lists_disagreements(statement.unmatched_trade, books)
 }
 
 // A member's profit, with its sales to other members at what those say that they paid.
@@ -384,6 +386,40 @@ pub spec fn divides_profit(statement: Statement, books: Books) -> Bool {
       member => minority.minority_part(really_made(member, books), member.share)
     )
     and (deducted.total == 0 or any member in books.members { member.share < 100 })
+}
+
+spec fn submitted_for(side: trades.Side, books: Books) -> Int {
+  books.members.sum(member => if member.company.code == side.company {
+    submitted_in(member, side, books)
+  } else {
+    0
+  })
+}
+
+spec fn submitted_in(member: Member, side: trades.Side, books: Books) -> Int {
+  member.submitted().sum(line => {
+    is_counted = line.kind == side.kind and line.counterparty == some(side.other)
+    if is_counted { cents_of(line, member, books) } else { 0 }
+  })
+}
+
+// Whether `listed` has the trade of each two members who disagree, and no other.
+spec fn lists_disagreements(listed: [Trade], books: Books) -> Bool {
+  every trade in listed {
+    any member in books.members { member.company.code == trade.seller }
+      and any member in books.members { member.company.code == trade.buyer }
+      and trade.sold.units == submitted_for(trades.sales(trade.seller, trade.buyer), books)
+      and trade.bought.units == -submitted_for(trades.purchases(trade.seller, trade.buyer), books)
+      and trade.sold != trade.bought
+  }
+    and every from in books.members {
+      every to in books.members {
+        (seller, buyer) = (from.company.code, to.company.code)
+        submitted_for(trades.sales(seller, buyer), books)
+            == -submitted_for(trades.purchases(seller, buyer), books)
+          or any trade in listed { trade.seller == seller and trade.buyer == buyer }
+      }
+    }
 }
 
 pub spec fn lists_each_member_once(books: Books) -> Bool {

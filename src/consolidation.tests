@@ -1,3 +1,4 @@
+import ./ownership
 import ./terms { Amount }
 
 fn member(code: Code, currency: Currency, share: Share, lines: List<Line>?) -> Member {
@@ -64,4 +65,33 @@ test "figures at the limit add up, and a cent more is refused" {
 
   parent = member("hq", "EUR", 100, [line(:expense, "Bought", 0.01)])
   expect consolidate(books_of([parent, seller], 20)) fails TooLarge {}
+}
+
+// ## Generated books
+
+type Party = Int where 0 <= it <= 3
+type Holding = Int where 0 <= it <= 100
+data Entry { own: Party, kind: Kind, is_sold: Bool, weight: i8, other: Party }
+
+// The proofs only cover calls that return. So this spreads the largest gross that's allowed over
+// any lines, where a sum would overflow if one could.
+test "no books within the limit make a statement panic" (entries: List<Entry>, held: [Holding; 3]) {
+  codes: List<Code> = ["a", "b", "c", "outsider"]
+  kept = entries.filter(entry => entry.own != entry.other and entry.own < 3)
+  weights = kept.sum(entry => Int(entry.weight).abs())
+  if weights == 0 { return }
+
+  var members = List<Member>()
+  for at, percent in held {
+    lines = kept.filter(entry => entry.own == at).map(entry => {
+      amount = Amount.of(Money.units(50_000_000_000_000_000 / weights * entry.weight)) else never
+      line(entry.kind, if entry.is_sold { "Sold" } else { "Bought" }, amount, codes[entry.other])
+    })
+
+    share = Share.of(ownership.FinePoints(percent)) else never
+    members.push(member(codes[at], "GBP", share, lines))
+  }
+
+  found = statement(books_of(members, 20))
+  expect found.income.total + found.expenses.total == found.owners.total - found.minority.total
 }

@@ -1,7 +1,7 @@
 // Compares the two sides of the members' trade with each other.
 import json { Json }
 import ./postings { Posting }
-import ./terms { Code, Money }
+import ./terms { Code, Kind, Money }
 import ./worksheet { Ledger }
 
 // What each party reports of one member's sales to another, in the statement's currency.
@@ -35,24 +35,106 @@ spec fn listed_excess(seller: Code, trades: [Trade]) -> Int {
   })
 }
 
+// One company's sales to another, or its purchases from it.
+pub data Side { company: Code, kind: Kind, other: Code }
+
+pub spec fn sales(seller: Code, buyer: Code) -> Side {
+  Side { company: seller, kind: :income, other: buyer }
+}
+
+pub spec fn purchases(seller: Code, buyer: Code) -> Side {
+  Side { company: buyer, kind: :expense, other: seller }
+}
+
+spec fn posted_in(postings: [Posting], side: Side) -> Int {
+  postings.sum(
+    posting => if posting.kind == side.kind and posting.counterparty == some(side.other) {
+      posting.amount.units
+    } else {
+      0
+    }
+  )
+}
+
+pub spec fn posted(side: Side, ledgers: [Ledger]) -> Int {
+  ledgers.sum(ledger => if ledger.company == side.company {
+    posted_in(ledger.postings, side)
+  } else {
+    0
+  })
+}
+
+pub spec fn lists_differences(trades: [Trade], ledgers: [Ledger]) -> Bool {
+  every trade in trades {
+    worksheet.is_member(trade.seller, ledgers)
+      and worksheet.is_member(trade.buyer, ledgers)
+      and trade.sold.units == posted(sales(trade.seller, trade.buyer), ledgers)
+      and trade.bought.units == -posted(purchases(trade.seller, trade.buyer), ledgers)
+      and trade.sold != trade.bought
+  }
+    and every from in ledgers {
+      every to in ledgers {
+        posted(sales(from.company, to.company), ledgers)
+            == -posted(purchases(from.company, to.company), ledgers)
+          or any trade in trades { trade.seller == from.company and trade.buyer == to.company }
+      }
+    }
+}
+
+spec fn tallied(trades: Map<(Code, Code), Trade>, side: Side) -> Int {
+  match side.kind {
+    :income => if trades.get((side.company, side.other)) is some(trade) {
+      trade.sold.units
+    } else {
+      0
+    }
+    :expense => if trades.get((side.other, side.company)) is some(trade) {
+      -trade.bought.units
+    } else {
+      0
+    }
+  }
+}
+
+spec fn is_keyed(trades: Map<(Code, Code), Trade>, group: Set<Code>) -> Bool {
+  every parties, trade in trades {
+    parties == (trade.seller, trade.buyer) and group.has(trade.seller) and group.has(trade.buyer)
+  }
+}
+
 pub fn unmatched(ledgers: [Ledger]) -> List<Trade> {
   claim every seller: Code { listed_excess(seller, result) == excess_of(seller, ledgers) }
+  claim lists_differences(result, ledgers)
 
   group = worksheet.companies_of(ledgers)
   var trades = Map<(Code, Code), Trade>()
   for done, ledger in ledgers {
-    invariant every parties, trade in trades { parties == (trade.seller, trade.buyer) }
+    invariant is_keyed(trades, group)
+    invariant every side: Side {
+      not group.has(side.other) or tallied(trades, side) == posted(side, ledgers[..done])
+    }
+
     invariant every seller: Code {
       listed_excess(seller, trades.values())
         == ledgers[..done].sum(each => excess_in(each.postings, each.company, seller, ledgers))
     }
 
-    spec earlier = trades.values()
+    spec earlier = trades
     for at, posting in ledger.postings {
-      invariant every parties, trade in trades { parties == (trade.seller, trade.buyer) }
+      invariant is_keyed(trades, group)
+      invariant every side: Side {
+        added = if side.company == ledger.company {
+          posted_in(ledger.postings[..at], side)
+        } else {
+          0
+        }
+
+        not group.has(side.other) or tallied(trades, side) == tallied(earlier, side) + added
+      }
+
       invariant every seller: Code {
         listed_excess(seller, trades.values())
-          == listed_excess(seller, earlier)
+          == listed_excess(seller, earlier.values())
             + excess_in(ledger.postings[..at], ledger.company, seller, ledgers)
       }
 
@@ -68,6 +150,15 @@ pub fn unmatched(ledgers: [Ledger]) -> List<Trade> {
   var differing = trades.values()
   differing.retain(trade => trade.sold != trade.bought)
   differing.sort_by(trade => (trade.seller[..], trade.buyer[..]))
+  prove every _, trade in trades { trade.sold == trade.bought or differing.has(trade) }
+  prove every from in ledgers {
+    every to in ledgers {
+      if trades.get((from.company, to.company)) is some(trade) {
+        trade.sold == trade.bought or differing.has(trade)
+      }
+    }
+  }
+
   differing
 }
 

@@ -76,6 +76,13 @@ proof fn set_aside_agrees(
   }
 }
 
+proof fn differences_agree(listed: [Trade], ledgers: [Ledger], books: Books) {
+  require are_posted(ledgers, books), trades.lists_differences(listed, ledgers)
+  claim lists_disagreements(listed, books)
+
+  prove every side: trades.Side { trades.posted(side, ledgers) == submitted_for(side, books) }
+}
+
 // ## Why each internal line belongs to just one seller
 
 proof fn counted_once(members: [Member], code: Code, amount: Int) {
