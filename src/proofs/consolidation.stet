@@ -70,10 +70,6 @@ proof fn set_aside_agrees(
     == books.members.sum(member => minority.minority_part(really_made(member, books), member.share))
 
   excess_agrees(ledgers, books)
-  prove every at, member in books.members {
-    profit.companies[at].units - (excess.get(ledgers[at].company) else 0).units
-      == really_made(member, books)
-  }
 }
 
 proof fn differences_agree(listed: [Trade], ledgers: [Ledger], books: Books) {
@@ -85,36 +81,11 @@ proof fn differences_agree(listed: [Trade], ledgers: [Ledger], books: Books) {
 
 // ## Why each internal line belongs to just one seller
 
-proof fn counted_once(members: [Member], code: Code, amount: Int) {
-  require members.all_distinct(member => member.company.code)
-  claim members.sum(member => if member.company.code == code { amount } else { 0 })
-    == if any member in members { member.company.code == code } { amount } else { 0 }
-}
-
-proof fn line_has_one_seller(line: Line, member: Member, books: Books) {
-  require lists_each_member_once(books),
-    any other in books.members { other.company.code == member.company.code }
-  claim books.members.sum(seller => side_of_sale(seller.company.code, line, member, books))
-    == if is_within_group(line, books) { cents_of(line, member, books) } else { 0 }
-
-  if line.counterparty is some(other) {
-    code = if line.kind == :income { member.company.code } else { other }
-    counted_once(books.members, code, cents_of(line, member, books))
-  }
-}
-
 proof fn internal_lines_have_sellers(member: Member, books: Books) {
   require lists_each_member_once(books),
     any other in books.members { other.company.code == member.company.code }
   claim books.members.sum(seller => sides_of_sales(seller.company.code, member, books))
     == earned(member, books) - earned_outside(member, books)
-
-  prove every line in member.submitted() {
-    books.members.sum(seller => side_of_sale(seller.company.code, line, member, books))
-      == if is_within_group(line, books) { cents_of(line, member, books) } else { 0 }
-  } by {
-    line_has_one_seller(line, member, books)
-  }
 
   sum_by_rows_or_columns(
     books.members,
