@@ -7,101 +7,6 @@ import ./worksheet { Ledger }
 // What each party reports of one member's sales to another, in the statement's currency.
 pub data Trade is Json { seller: Code, buyer: Code, sold: Money, bought: Money }
 
-spec fn seller_of(posting: Posting, company: Code) -> Code? {
-  if posting.kind == :income { some(company) } else { posting.counterparty }
-}
-
-// The sum of both sides of a seller's sales to members, as far as one company has posted them.
-pub spec fn excess_in(postings: [Posting], company: Code, seller: Code, ledgers: [Ledger]) -> Int {
-  postings.sum(posting => {
-    is_internal = worksheet.is_member(posting.counterparty, ledgers)
-    if is_internal and seller_of(posting, company) == some(seller) {
-      posting.amount.units
-    } else {
-      0
-    }
-  })
-}
-
-pub spec fn excess_of(seller: Code, ledgers: [Ledger]) -> Int {
-  ledgers.sum(ledger => excess_in(ledger.postings, ledger.company, seller, ledgers))
-}
-
-spec fn listed_excess(seller: Code, trades: [Trade]) -> Int {
-  trades.sum(trade => if trade.seller == seller {
-    trade.sold.units - trade.bought.units
-  } else {
-    0
-  })
-}
-
-// One company's sales to another, or its purchases from it.
-pub data Side { company: Code, kind: Kind, other: Code }
-
-pub spec fn sales(seller: Code, buyer: Code) -> Side {
-  Side { company: seller, kind: :income, other: buyer }
-}
-
-pub spec fn purchases(seller: Code, buyer: Code) -> Side {
-  Side { company: buyer, kind: :expense, other: seller }
-}
-
-spec fn posted_in(postings: [Posting], side: Side) -> Int {
-  postings.sum(
-    posting => if posting.kind == side.kind and posting.counterparty == some(side.other) {
-      posting.amount.units
-    } else {
-      0
-    }
-  )
-}
-
-pub spec fn posted(side: Side, ledgers: [Ledger]) -> Int {
-  ledgers.sum(ledger => if ledger.company == side.company {
-    posted_in(ledger.postings, side)
-  } else {
-    0
-  })
-}
-
-pub spec fn lists_differences(trades: [Trade], ledgers: [Ledger]) -> Bool {
-  every trade in trades {
-    worksheet.is_member(trade.seller, ledgers)
-      and worksheet.is_member(trade.buyer, ledgers)
-      and trade.sold.units == posted(sales(trade.seller, trade.buyer), ledgers)
-      and trade.bought.units == -posted(purchases(trade.seller, trade.buyer), ledgers)
-      and trade.sold != trade.bought
-  }
-    and every from in ledgers {
-      every to in ledgers {
-        posted(sales(from.company, to.company), ledgers)
-            == -posted(purchases(from.company, to.company), ledgers)
-          or any trade in trades { trade.seller == from.company and trade.buyer == to.company }
-      }
-    }
-}
-
-spec fn tallied(trades: Map<(Code, Code), Trade>, side: Side) -> Int {
-  match side.kind {
-    :income => if trades.get((side.company, side.other)) is some(trade) {
-      trade.sold.units
-    } else {
-      0
-    }
-    :expense => if trades.get((side.other, side.company)) is some(trade) {
-      -trade.bought.units
-    } else {
-      0
-    }
-  }
-}
-
-spec fn is_keyed(trades: Map<(Code, Code), Trade>, group: Set<Code>) -> Bool {
-  every parties, trade in trades {
-    parties == (trade.seller, trade.buyer) and group.has(trade.seller) and group.has(trade.buyer)
-  }
-}
-
 pub fn unmatched(ledgers: [Ledger]) -> List<Trade> {
   claim every seller: Code { listed_excess(seller, result) == excess_of(seller, ledgers) }
   claim lists_differences(result, ledgers)
@@ -183,4 +88,103 @@ pub fn excess_by_seller(trades: [Trade]) -> Map<Code, Money> {
   }
 
   excess
+}
+
+// ## A seller's excess, in terms of the postings
+
+spec fn seller_of(posting: Posting, company: Code) -> Code? {
+  if posting.kind == :income { some(company) } else { posting.counterparty }
+}
+
+// The sum of both sides of a seller's sales to members, as far as one company has posted them.
+spec fn excess_in(postings: [Posting], company: Code, seller: Code, ledgers: [Ledger]) -> Int {
+  postings.sum(posting => {
+    is_internal = worksheet.is_member(posting.counterparty, ledgers)
+    if is_internal and seller_of(posting, company) == some(seller) {
+      posting.amount.units
+    } else {
+      0
+    }
+  })
+}
+
+pub spec fn excess_of(seller: Code, ledgers: [Ledger]) -> Int {
+  ledgers.sum(ledger => excess_in(ledger.postings, ledger.company, seller, ledgers))
+}
+
+spec fn listed_excess(seller: Code, trades: [Trade]) -> Int {
+  trades.sum(trade => if trade.seller == seller {
+    trade.sold.units - trade.bought.units
+  } else {
+    0
+  })
+}
+
+// ## Each side of a trade, in terms of the postings
+
+// One company's sales to another, or its purchases from it.
+pub data Side { company: Code, kind: Kind, other: Code }
+
+pub spec fn sales(seller: Code, buyer: Code) -> Side {
+  Side { company: seller, kind: :income, other: buyer }
+}
+
+pub spec fn purchases(seller: Code, buyer: Code) -> Side {
+  Side { company: buyer, kind: :expense, other: seller }
+}
+
+spec fn posted_in(postings: [Posting], side: Side) -> Int {
+  postings.sum(
+    posting => if posting.kind == side.kind and posting.counterparty == some(side.other) {
+      posting.amount.units
+    } else {
+      0
+    }
+  )
+}
+
+pub spec fn posted(side: Side, ledgers: [Ledger]) -> Int {
+  ledgers.sum(ledger => if ledger.company == side.company {
+    posted_in(ledger.postings, side)
+  } else {
+    0
+  })
+}
+
+pub spec fn lists_differences(trades: [Trade], ledgers: [Ledger]) -> Bool {
+  every trade in trades {
+    worksheet.is_member(trade.seller, ledgers)
+      and worksheet.is_member(trade.buyer, ledgers)
+      and trade.sold.units == posted(sales(trade.seller, trade.buyer), ledgers)
+      and trade.bought.units == -posted(purchases(trade.seller, trade.buyer), ledgers)
+      and trade.sold != trade.bought
+  }
+    and every from in ledgers {
+      every to in ledgers {
+        posted(sales(from.company, to.company), ledgers)
+            == -posted(purchases(from.company, to.company), ledgers)
+          or any trade in trades { trade.seller == from.company and trade.buyer == to.company }
+      }
+    }
+}
+
+spec fn tallied(trades: Map<(Code, Code), Trade>, side: Side) -> Int {
+  match side.kind {
+    :income => if trades.get((side.company, side.other)) is some(trade) {
+      trade.sold.units
+    } else {
+      0
+    }
+    :expense => if trades.get((side.other, side.company)) is some(trade) {
+      -trade.bought.units
+    } else {
+      0
+    }
+  }
+}
+
+spec fn is_keyed(trades: Map<(Code, Code), Trade>, group: Set<Code>) -> Bool {
+  every parties, trade in trades {
+    parties == (trade.seller, trade.buyer) and group.has(trade.seller) and group.has(trade.buyer)
+  }
 }
