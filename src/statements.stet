@@ -113,7 +113,11 @@ fn finalize(
       and if reviewed.fingerprint is some(expected) { expected == fingerprint_of(statement) }
   }
 
-  // Complete books are never answered with a list of what's missing, or left unsaved.
+  // Unless the month is final already, its books are read, and they're saved if they're complete.
+  claim if succeeds {
+    finals.find(_, _, head, month) returned some(_) or books.load(_, _, head, month) returned _
+  }
+
   claim if succeeds {
     after books.load(_, _, _, _) returned loaded {
       if consolidation.is_complete(loaded) { finals.save returned _ }
