@@ -141,8 +141,11 @@ pub Migrations is db.Schema {
     db_rules.on_update("line_never_moves_into_lock", "line", new_is_open),
     db_rules.on_delete("locked_line_never_goes", "line", old_is_open),
 
-    // Since a final statement never changes, this also keeps each lock from moving or going.
     db.step("index_final_member", "create index on final_member (head, month)"),
+
+    // Since a final statement never changes, this also keeps each lock from moving or going. It
+    // reads the statement in a subquery, because a rule copies the columns that it names directly,
+    // which takes seconds for the largest.
     db_rules.always(
       "final_locks_its_columns",
       "final_statement",
@@ -152,7 +155,8 @@ pub Migrations is db.Schema {
             and final_member.month = final_statement.month
           order by 1)
         = array(select (member ->> 'code') collate "C"
-          from json_array_elements(final_statement.statement::json -> 'columns') member
+          from json_array_elements((select saved.statement::json -> 'columns' from final_statement saved
+            where saved.head = final_statement.head and saved.month = final_statement.month)) member
           order by 1)
         """,
     ),
