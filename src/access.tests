@@ -81,6 +81,18 @@ test "each route keeps accountants to their own companies" {
   )
 }
 
+// The test above can't repeat these deletions as an accountant, since each only works once.
+test "an accountant can't delete a company or a heading that nothing refers to" {
+  with_server(() => {
+    for code in ["uk", "spare"] { add_company(code) }
+    add_headings()
+    ann = add_accountant("ann", ["uk"])
+    for path in ["/companies/spare", "/headings/sales"] {
+      expect ann.delete(path).status() == 403 and admin().delete(path).status() == 204
+    }
+  })
+}
+
 fn submit_sale(accountant: TestClient, amount: Str) -> Reply {
   line = `{"kind":"income","heading":"Sold","counterparty":"hq","amount":` + amount + "}"
   accountant.put("/companies/uk/submissions/2027-01", `{"currency":"EUR","lines":[` + line + "]}")
