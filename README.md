@@ -68,18 +68,42 @@ A report's `status` is `incomplete`, `draft` or `final`. An incomplete one has `
 
 ## What's proved
 
-For any books that produce a statement:
-- There's one column for each member, in order, with its own code, name, currency, rate and share.
-- Every row adds across exactly, in whole cents. The income and expense totals add down their headings in every column, and a company's profit is the sum of all its lines.
-- A company's cell is the sum of its lines that are mapped to that heading, each translated to the nearest cent.
+The proofs start from what the database's queries return, and end at the statement, before it's written as JSON or CSV. They cover calls that return, so they don't rule out a panic, which is a 500.
+
+**Who is in the group**
+- A statement has one column for each member, with the head first, and is in the head's currency. A company other than the head is a member exactly when members hold more than half of it in that month.
+- The head's share of a member is each owning member's stake times the head's share of that owner, rounded down at the 16th place and added up. It's never more than the members hold, and a company that's all held by wholly owned members is wholly owned.
+
+**When there's a statement**
+- Books are reported as incomplete exactly when a member lacks a submission, a rate or a mapping, and `missing` names just those.
+- Complete books are refused as too large exactly when their translated lines come to more than 10^16, ignoring signs.
+
+**What it shows,** as a draft and when it's finalized
+- Each column has its member's own code, name, currency, rate and share.
+- Every row adds across exactly, in whole cents. The income and expense totals add down their headings in every column.
+- A company's cell is the sum of its lines that are mapped to that heading, each translated to the nearest cent. Its profit is the sum of all its lines.
 - A heading's removals are exactly its lines whose counterparty is a member too. The group's profit is exactly what its members earned from outsiders.
-- In each company's column, the minority's share is the nearest cent to their percentage of the profit shown. Their total is the sum of those shares of what each company really made, with its sales to members at what the buyers report. The two kinds of owner together get exactly the profit in every column, and a wholly owned group sets nothing aside.
+- `unmatched_trade` has each seller and buyer in the group who disagree, with what each reports, and no others.
+- In each company's column, the minority's share is the nearest cent to their percentage of the profit shown. Their total is the sum of their shares of what each company really made, with its sales to members at what the buyers report. Those amounts add up to the group's profit, so nobody shares in profit that wasn't made.
+- The two kinds of owner together get exactly the profit, in every column. A wholly owned group sets nothing aside.
 
-Books are reported as incomplete exactly when a member lacks a submission, a rate or a mapping, and `missing` names just those. Complete books are refused exactly when their translated lines come to more than 10^16, ignoring signs. A statement is only finalized from complete books that were read in the same transaction. A company other than the head is found to be a member exactly when members hold more than half of it. The head's share of a member is each owning member's stake times the head's share of that owner, added up.
+**Finalizing**
+- On any route, a statement is only finalized from complete books of that group and month, which were read in the same transaction.
+- The route finalizes only the group and month in its path. If it's given a fingerprint, it only saves a statement that has that fingerprint.
+- It never answers that complete books are incomplete. It saves them, or fails with an error.
 
-## What's checked at run time, or only tested
+## What's checked at run time
 
 - Each statement checks that income and expenses add down to the profit.
-- The database refuses to change a final statement, or a submission that's in one, or any of that submission's lines. It also checks that a final statement locks the submissions of exactly its columns, so a lock can't be left out, moved or removed.
-- These are only tested: loading the right members, rates, mappings and lines from the database; that no sum overflows; the JSON and the CSV; and who may do what. The tests include races, crashes, and a model in exact fractions that's compared with the running server.
-- The largest group that the quotas allow has a million lines. Its statement took about 8 s and 1.6 GB, in slow/largest.sh.
+- The database refuses to change or delete a final statement, a submission that's in one, or that submission's lines, and to add a line to it.
+- It also checks that a final statement locks the submissions of exactly its columns, so a lock can't be left out, moved or removed.
+
+## What's only tested
+
+- That the SQL finds the right stakes, companies, headings, rates, mappings and lines, and saves and returns a final statement unchanged.
+- That no statement panics. That rests on no sum overflowing under the limit above, and on the routes refusing circles of ownership and stakes of over 100%.
+- The order of rows, of the columns after the head's, and of the lists, and that nothing is listed twice.
+- The JSON and the CSV, and that a misspelled or misplaced fingerprint is refused.
+- Who may do what, and that no reply to an accountant gives away another company's submission.
+
+The tests include races, crashes, writes that go straight to the database, generated requests, and a model in exact fractions that's compared with the running server. The largest group that the quotas allow has a million lines. Its statement took about 8 s and 1.6 GB, in slow/largest.sh.
