@@ -103,6 +103,7 @@ The proofs start from what the database's queries return, and end at the stateme
 - That the SQL finds the right stakes, companies, headings, rates, mappings and lines, and saves and returns a final statement unchanged.
 - That no statement panics. That rests on no sum overflowing under the limit above, and on the routes refusing circles of ownership and stakes of over 100%.
 - The order of rows, of the columns after the head's, and of the lists, and that nothing is listed twice.
+- That the routes pass on `missing` and the refusal of large books as they are, and refuse nothing else that's valid.
 - The JSON and the CSV, and that a misspelled or misplaced fingerprint is refused.
 - Who may do what, and that no reply to an accountant gives away another company's submission.
 
