@@ -44,6 +44,28 @@ test "income under an expense heading lowers the expense, and keeps the profit" 
   expect (found.income.total, found.expenses.total, found.profit.total) == (0, -95, -95)
 }
 
+test "a cost that's passed on to a member is only charged to its minority once" {
+  // hq pays the rent, and books uk's part of it as a lower expense and not as a sale.
+  found = statement(books_of([
+    member("hq", "EUR", 100, [line(:expense, "Bought", 300), line(:expense, "Bought", -100, "uk")]),
+    member("uk", "EUR", 80, [line(:income, "Sold", 500), line(:expense, "Bought", 100, "hq")]),
+  ]))
+  expect found.profit == Figures([-200, 400], 0)
+  expect found.minority == Figures([0, -80], 0)
+}
+
+test "a minority has no share of a rebate that the buyer books as income" {
+  found = statement(books_of([
+    member("hq", "EUR", 100, [
+      line(:expense, "Bought", 100, "uk"),
+      line(:income, "Rebate", 10, "uk"),
+    ]),
+    member("uk", "EUR", 80, [line(:income, "Sold", 90, "hq")]),
+  ]))
+  expect found.profit == Figures([-90, 90], 0)
+  expect found.minority == Figures([0, -18], 0)
+}
+
 test "all that's missing is listed, each thing once" {
   outcome = consolidate(books_of([
     member("hq", "EUR", 100, [line(:income, "Odd", 0), line(:income, "Odd", 1, "us")]),
