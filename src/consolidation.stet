@@ -448,3 +448,20 @@ pub proof fn only_real_profit_is_shared(books: Books) {
     member => earned(member, books) - earned_outside(member, books),
   )
 }
+
+// What one company's lines that name another add to its profit, whatever their kind.
+spec fn earned_from(company: Code, other: Code, books: Books) -> Int {
+  submitted_for(trades.Side { company, kind: :income, other }, books)
+    + submitted_for(trades.Side { company, kind: :expense, other }, books)
+}
+
+spec fn disputed(first: Code, second: Code, books: Books) -> Int {
+  (earned_from(first, second, books) + earned_from(second, first, books)).abs()
+}
+
+// Minority owners share in their own company's profit, give or take what it and other members
+// disagree about. If one's gain is the other's loss, it doesn't matter how either has booked it.
+pub proof fn only_disputed_profit_is_adjusted(member: Member, books: Books) {
+  claim (really_made(member, books) - earned(member, books)).abs()
+    <= books.members.sum(other => disputed(member.company.code, other.company.code, books))
+}
