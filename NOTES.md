@@ -3,7 +3,7 @@
 ## Open questions about the spec
 - **Which companies are "the group being reported"?** Any company can head a report. Its group is itself, and each company of which members together hold more than 50% in that month. A company held at 50% or less is an outsider.
 - **What if the seller and the buyer report different amounts?** Each side is removed in full, so the total has only trade with outsiders. The difference is listed beside the table, and doesn't stop a month from being finalized, since the spec names only three things that do.
-- **Which profit do minority owners share in?** Their company's own, trade with members included, and losses too. Where a sale's two sides differ, the difference is taken from the seller's profit first, so nobody has a share of profit that the group didn't make.
+- **Which profit do minority owners share in?** Their company's own, trade with members included, and losses too. Where a sale's two sides differ, the difference is taken from the seller's profit first, so nobody has a share of profit that the group didn't make. Two members' opposite differences cancel before that, as they do when both book a rebate as income, or a recharge as an expense.
 - **Can a final month be reopened?** No. A correction goes in a later month.
 
 ## What must always hold

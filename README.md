@@ -84,7 +84,8 @@ The proofs start from what the database's queries return, and end at the stateme
 - A company's cell is the sum of its lines that are mapped to that heading, each translated to the nearest cent. Its profit is the sum of all its lines.
 - A heading's removals are exactly its lines whose counterparty is a member too. The group's profit is exactly what its members earned from outsiders.
 - `unmatched_trade` has each seller and buyer in the group who disagree, with what each reports, and no others.
-- In each company's column, the minority's share is the nearest cent to their percentage of the profit shown. Their total is the sum of their shares of what each company really made, with its sales to members at what the buyers report. Those amounts add up to the group's profit, so nobody shares in profit that wasn't made.
+- In each company's column, the minority's share is the nearest cent to their percentage of the profit shown. Their total is the sum of their shares of what each company really made, after the differences that NOTES.md describes. Those amounts add up to the group's profit, so nobody shares in profit that wasn't made.
+- What a company really made differs from its profit by no more than it and each other member disagree on the net of their trade, whichever kind they book it under.
 - The two kinds of owner together get exactly the profit, in every column. A wholly owned group sets nothing aside.
 
 **Finalizing**

@@ -184,7 +184,7 @@ fn statement_of(books: Books) -> Statement {
 
   unmatched_trade = trades.unmatched(ledgers)
   proof differences_agree(unmatched_trade, ledgers, books)
-  excess = trades.excess_by_seller(unmatched_trade)
+  excess = trades.excess_by_seller(unmatched_trade, ledgers)
   proof set_aside_agrees(profit, excess, ledgers, books)
   division = minority.divide(profit, ledgers, excess)
   Statement {
@@ -352,24 +352,20 @@ pub spec fn shows(statement: Statement, books: Books) -> Bool {
     and lists_disagreements(statement.unmatched_trade, books)
 }
 
-// A member's profit, with its sales to other members at what those say that they paid.
+// A member's profit, less what it reports of its sales to other members and they don't.
 spec fn really_made(seller: Member, books: Books) -> Int {
   earned(seller, books)
-    - books.members.sum(member => sides_of_sales(seller.company.code, member, books))
+    - books.members.sum(buyer => overstated(seller.company.code, buyer.company.code, books))
+}
+
+spec fn overstated(seller: Code, buyer: Code, books: Books) -> Int {
+  trades.uncanceled(sides_of_sales(seller, buyer, books), sides_of_sales(buyer, seller, books))
 }
 
 // A purchase is negative, so the two sides of a sale come to nothing if they agree.
-spec fn sides_of_sales(seller: Code, member: Member, books: Books) -> Int {
-  member.submitted().sum(line => side_of_sale(seller, line, member, books))
-}
-
-spec fn side_of_sale(seller: Code, line: Line, member: Member, books: Books) -> Int {
-  is_by_seller = match line.kind {
-    :income => member.company.code == seller
-    :expense => line.counterparty == some(seller)
-  }
-
-  if is_by_seller and is_within_group(line, books) { cents_of(line, member, books) } else { 0 }
+spec fn sides_of_sales(seller: Code, buyer: Code, books: Books) -> Int {
+  submitted_for(trades.sales(seller, buyer), books)
+    + submitted_for(trades.purchases(seller, buyer), books)
 }
 
 pub spec fn divides_profit(statement: Statement, books: Books) -> Bool {
@@ -434,19 +430,18 @@ pub proof fn only_real_profit_is_shared(books: Books) {
     == books.members.sum(member => earned_outside(member, books))
 
   prove every member in books.members {
-    books.members.sum(seller => sides_of_sales(seller.company.code, member, books))
-      == earned(member, books) - earned_outside(member, books)
+    moved_from(member.company.code, books)
+      == earned_outside(member, books) - really_made(member, books)
   } by {
-    internal_lines_have_sellers(member, books)
+    internal_lines_name_members(member, books)
   }
 
-  sum_by_rows_or_columns(
+  sum_same(
     books.members,
-    books.members,
-    (seller, member) => sides_of_sales(seller.company.code, member, books),
-    seller => earned(seller, books) - really_made(seller, books),
-    member => earned(member, books) - earned_outside(member, books),
+    member => earned_outside(member, books),
+    member => really_made(member, books) + moved_from(member.company.code, books),
   )
+  moves_cancel(books)
 }
 
 // What one company's lines that name another add to its profit, whatever their kind.
@@ -464,4 +459,15 @@ spec fn disputed(first: Code, second: Code, books: Books) -> Int {
 pub proof fn only_disputed_profit_is_adjusted(member: Member, books: Books) {
   claim (really_made(member, books) - earned(member, books)).abs()
     <= books.members.sum(other => disputed(member.company.code, other.company.code, books))
+
+  sum_le(
+    books.members,
+    other => overstated(member.company.code, other.company.code, books),
+    other => disputed(member.company.code, other.company.code, books),
+  )
+  sum_le(
+    books.members,
+    other => -disputed(member.company.code, other.company.code, books),
+    other => overstated(member.company.code, other.company.code, books),
+  )
 }

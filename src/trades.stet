@@ -8,7 +8,6 @@ import ./worksheet { Ledger }
 pub data Trade is Json { seller: Code, buyer: Code, sold: Money, bought: Money }
 
 pub fn unmatched(ledgers: [Ledger]) -> List<Trade> {
-  claim every seller: Code { listed_excess(seller, result) == excess_of(seller, ledgers) }
   claim lists_differences(result, ledgers)
 
   group = worksheet.companies_of(ledgers)
@@ -17,11 +16,6 @@ pub fn unmatched(ledgers: [Ledger]) -> List<Trade> {
     invariant is_keyed(trades, group)
     invariant every side: Side {
       not group.has(side.other) or tallied(trades, side) == posted(side, ledgers[..done])
-    }
-
-    invariant every seller: Code {
-      listed_excess(seller, trades.values())
-        == ledgers[..done].sum(each => excess_in(each.postings, each.company, seller, ledgers))
     }
 
     spec earlier = trades
@@ -35,12 +29,6 @@ pub fn unmatched(ledgers: [Ledger]) -> List<Trade> {
         }
 
         not group.has(side.other) or tallied(trades, side) == tallied(earlier, side) + added
-      }
-
-      invariant every seller: Code {
-        listed_excess(seller, trades.values())
-          == listed_excess(seller, earlier.values())
-            + excess_in(ledger.postings[..at], ledger.company, seller, ledgers)
       }
 
       other = posting.counterparty else continue
@@ -73,51 +61,56 @@ fn between(edit trades: Map<(Code, Code), Trade>, seller: Code, buyer: Code) -> 
 
 // How much more each seller reports than its buyers do. Removing the trade takes that much out of
 // the group's profit.
-pub fn excess_by_seller(trades: [Trade]) -> Map<Code, Money> {
-  claim every seller: Code {
-    (result.get(seller) else 0).units == listed_excess(seller, trades)
+pub fn excess_by_seller(trades: [Trade], ledgers: [Ledger]) -> Map<Code, Money> {
+  proved require lists_differences(trades, ledgers)
+  claim every seller in ledgers {
+    (result.get(seller.company) else 0).units == excess_of(seller.company, ledgers)
   }
 
-  var excess = Map<Code, Money>()
-  for at, trade in trades {
-    invariant every seller: Code {
-      (excess.get(seller) else 0).units == listed_excess(seller, trades[..at])
-    }
+  differences = Map.of(trades, trade => ((trade.seller, trade.buyer), trade.sold - trade.bought))
+  Map.of(ledgers, seller => (seller.company, excess(seller.company, differences, ledgers)))
+}
 
-    excess.get_or_insert(trade.seller, 0) += trade.sold - trade.bought
+fn excess(seller: Code, differences: Map<(Code, Code), Money>, ledgers: [Ledger]) -> Money {
+  proved require every buyer in ledgers {
+    (differences.get((seller, buyer.company)) else 0).units
+        == difference_of(seller, buyer.company, ledgers)
+      and (differences.get((buyer.company, seller)) else 0).units
+        == difference_of(buyer.company, seller, ledgers)
   }
 
-  excess
+  claim result.units == excess_of(seller, ledgers)
+
+  ledgers.sum(buyer => {
+    difference = differences.get((seller, buyer.company)) else 0
+    opposite = differences.get((buyer.company, seller)) else 0
+    (difference + opposite).clamp(min(difference, 0), max(difference, 0))
+  })
 }
 
 // ## A seller's excess, in terms of the postings
 
-spec fn seller_of(posting: Posting, company: Code) -> Code? {
-  if posting.kind == :income { some(company) } else { posting.counterparty }
+// A rebate or a recharge that both parties book under the same kind shows up as two differences,
+// one in each direction. So a difference only counts as far as the opposite one doesn't cancel it.
+pub spec fn uncanceled(difference: Int, opposite: Int) -> Int {
+  if difference >= 0 {
+    max(difference + min(opposite, 0), 0)
+  } else {
+    min(difference + max(opposite, 0), 0)
+  }
 }
 
-// The sum of both sides of a seller's sales to members, as far as one company has posted them.
-spec fn excess_in(postings: [Posting], company: Code, seller: Code, ledgers: [Ledger]) -> Int {
-  postings.sum(posting => {
-    is_internal = worksheet.is_member(posting.counterparty, ledgers)
-    if is_internal and seller_of(posting, company) == some(seller) {
-      posting.amount.units
-    } else {
-      0
-    }
-  })
+spec fn difference_of(seller: Code, buyer: Code, ledgers: [Ledger]) -> Int {
+  posted(sales(seller, buyer), ledgers) + posted(purchases(seller, buyer), ledgers)
 }
 
 pub spec fn excess_of(seller: Code, ledgers: [Ledger]) -> Int {
-  ledgers.sum(ledger => excess_in(ledger.postings, ledger.company, seller, ledgers))
-}
-
-spec fn listed_excess(seller: Code, trades: [Trade]) -> Int {
-  trades.sum(trade => if trade.seller == seller {
-    trade.sold.units - trade.bought.units
-  } else {
-    0
-  })
+  ledgers.sum(
+    buyer => uncanceled(
+      difference_of(seller, buyer.company, ledgers),
+      difference_of(buyer.company, seller, ledgers),
+    )
+  )
 }
 
 // ## Each side of a trade, in terms of the postings

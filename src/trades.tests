@@ -24,6 +24,20 @@ test "trade is matched by seller and buyer, in each direction" {
   ]
 }
 
+test "two members' opposite differences cancel, and what's left stays with the larger" {
+  cases: List<(Money, Money, List<Money>)> = [
+    (10, -10, [0, 0]),
+    (10, -9.99, [0.01, 0]),
+    (4, -10, [0, -6]),
+    (4, 10, [4, 10]),
+    (-4, -10, [-4, -10]),
+  ]
+  for (by_a, by_b, expected) in cases {
+    ledgers = [ledger("a", [(:income, by_a, "b")]), ledger("b", [(:income, by_b, "a")])]
+    expect excess_by_seller(unmatched(ledgers), ledgers).values() == expected
+  }
+}
+
 type Party = Int where 0 <= it <= 3
 
 test "the sellers' excess is all the profit that's removed" (
@@ -43,6 +57,6 @@ test "the sellers' excess is all the profit that's removed" (
     ledgers[own].postings.push(posting)
   }
 
-  excess = excess_by_seller(unmatched(ledgers))
+  excess = excess_by_seller(unmatched(ledgers), ledgers)
   expect excess.values().sum() == -worksheet.profit_row(ledgers).removals
 }

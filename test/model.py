@@ -43,11 +43,20 @@ def expected_table(head, stakes, rates, mappings, lines):
             outside += total(company, lambda line: under(line) and line["counterparty"] not in owned)
         return cells + [outside - sum(cells), outside]
 
+    def difference(seller, buyer):
+        sold = total(seller, lambda l: l["kind"] == "income" and l["counterparty"] == buyer)
+        return sold + total(buyer, lambda l: l["kind"] == "expense" and l["counterparty"] == seller)
+
     def really_made(company):
-        """Its profit, with its sales to members at what they say that they paid."""
-        kept = total(company, lambda l: l["kind"] == "expense" or l["counterparty"] not in owned)
-        bought_from_it = lambda l: l["kind"] == "expense" and l["counterparty"] == company
-        return kept - sum(total(buyer, bought_from_it) for buyer in members)
+        """Its profit, less each difference in its sales that an opposite one doesn't explain."""
+        made = total(company, lambda line: True)
+        for other in members:
+            ours, theirs = difference(company, other), difference(other, company)
+            if ours * theirs >= 0:
+                made -= ours
+            elif abs(ours) > abs(theirs):
+                made -= ours + theirs
+        return made
 
     table = {heading: row([heading]) for heading in HEADINGS}
     table.update(income=row(["fees", "sales"]), expenses=row(["goods", "wages"]), profit=row(HEADINGS))

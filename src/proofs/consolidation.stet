@@ -51,8 +51,10 @@ proof fn excess_agrees(ledgers: [Ledger], books: Books) {
   require are_posted(ledgers, books)
   claim every seller: Code {
     trades.excess_of(seller, ledgers)
-      == books.members.sum(member => sides_of_sales(seller, member, books))
+      == books.members.sum(buyer => overstated(seller, buyer.company.code, books))
   }
+
+  prove every side: trades.Side { trades.posted(side, ledgers) == submitted_for(side, books) }
 }
 
 proof fn set_aside_agrees(
@@ -62,8 +64,8 @@ proof fn set_aside_agrees(
   books: Books,
 ) {
   require are_posted(ledgers, books), shows_profit(profit, books)
-  require every seller: Code {
-    (excess.get(seller) else 0).units == trades.excess_of(seller, ledgers)
+  require every seller in ledgers {
+    (excess.get(seller.company) else 0).units == trades.excess_of(seller.company, ledgers)
   }
 
   claim minority.set_aside(profit, ledgers, excess)
@@ -79,19 +81,48 @@ proof fn differences_agree(listed: [Trade], ledgers: [Ledger], books: Books) {
   prove every side: trades.Side { trades.posted(side, ledgers) == submitted_for(side, books) }
 }
 
-// ## Why each internal line belongs to just one seller
+// ## Why trade only moves profit from one member to another
 
-proof fn internal_lines_have_sellers(member: Member, books: Books) {
-  require lists_each_member_once(books),
-    any other in books.members { other.company.code == member.company.code }
-  claim books.members.sum(seller => sides_of_sales(seller.company.code, member, books))
+spec fn moved(from: Code, to: Code, books: Books) -> Int {
+  overstated(from, to, books) - earned_from(from, to, books)
+}
+
+spec fn moved_from(from: Code, books: Books) -> Int {
+  books.members.sum(to => moved(from, to.company.code, books))
+}
+
+proof fn moves_cancel(books: Books) {
+  claim books.members.sum(from => moved_from(from.company.code, books)) == 0
+
+  sum_by_rows_or_columns(
+    books.members,
+    books.members,
+    (from, to) => moved(from.company.code, to.company.code, books),
+    from => moved_from(from.company.code, books),
+    to => -moved_from(to.company.code, books),
+  )
+}
+
+spec fn earned_on(line: Line, other: Code, member: Member, books: Books) -> Int {
+  if line.counterparty == some(other) { cents_of(line, member, books) } else { 0 }
+}
+
+proof fn internal_lines_name_members(member: Member, books: Books) {
+  require lists_each_member_once(books), any listed in books.members { identical(listed, member) }
+  claim books.members.sum(other => earned_from(member.company.code, other.company.code, books))
     == earned(member, books) - earned_outside(member, books)
+
+  prove every side: trades.Side {
+    if side.company == member.company.code {
+      submitted_for(side, books) == submitted_in(member, side, books)
+    }
+  }
 
   sum_by_rows_or_columns(
     books.members,
     member.submitted(),
-    (seller, line) => side_of_sale(seller.company.code, line, member, books),
-    seller => sides_of_sales(seller.company.code, member, books),
+    (other, line) => earned_on(line, other.company.code, member, books),
+    other => earned_from(member.company.code, other.company.code, books),
     line => if is_within_group(line, books) { cents_of(line, member, books) } else { 0 },
   )
 }
