@@ -1,5 +1,6 @@
 import keys
-import server/scenarios { anonymous }
+import tasks
+import server/scenarios { Reply, TestClient, anonymous, wait }
 import ./scenes { add_accountant, add_company, admin, set, test_keys, with_server }
 
 with scenarios, Keys, keys.KeyChecks = test_keys()
@@ -36,5 +37,41 @@ test "an account can't take the admin's name, or an unknown company" {
     expect admin().put("/accounts/admin", `{"role":"accountant"}`).status() == 409
     refused = admin().put("/accounts/ann", `{"role":"accountant","companies":["nowhere"]}`)
     expect refused.status() == 400 and refused.text_at("field") == "companies[0]"
+  })
+}
+
+// The client begins a PUT, and the admin's call is answered before the last of its body is sent.
+fn put_across(client: TestClient, path: Str, body: Str, meanwhile: (Str, Str, Str)) -> Int {
+  statuses = tasks.map_index(2, at => {
+    if at == 0 { return client.with_slow_body(600ms).put(path, body).status() }
+    wait(200ms)
+    admin().call(meanwhile.0, meanwhile.1, meanwhile.2).status()
+  })
+
+  expect statuses[1] < 300
+  statuses[0]
+}
+
+test "a controller can't get their access back with a request that they held open" {
+  with_server(() => {
+    eve = add_accountant("eve", [])
+    set("/accounts/eve", `{"role":"controller"}`)
+    (revocation, refusal) = each(
+      (("DELETE", "/accounts/eve", ""), 401),
+      (("POST", "/accounts/eve/token", ""), 401),
+      (("PUT", "/accounts/eve", `{"role":"accountant"}`), 403),
+    )
+    expect put_across(eve, "/accounts/eve", `{"role":"controller"}`, revocation) == refusal
+  })
+}
+
+test "a token that's been replaced can't finish a submission" {
+  with_server(() => {
+    add_company("uk")
+    thief = add_accountant("ann", ["uk"])
+    january = "/companies/uk/submissions/2027-01"
+    replacement = ("POST", "/accounts/ann/token", "")
+    expect put_across(thief, january, `{"currency":"EUR","lines":[]}`, replacement) == 401
+    expect admin().get(january).status() == 404
   })
 }
