@@ -9,3 +9,7 @@ limits src/main.stet
   only src/access may use server/tables
   only src/finals may use src/access.final_statements
   nobody may use db.unchecked
+
+  // The library's callers go by what sign-in read before the body came, which may have been revoked.
+  nobody may use http.SignedIn.admit, http.Staff.admit, http.MaybeStaff.admit
+  nobody may use http.IfSignedIn.admit, verbs.HasRole.admit
