@@ -10,8 +10,8 @@ import ./access { Controller, Role }
 import ./companies
 import ./terms { Code }
 
-pub fn add_routes(edit router: http.Router<Text>) {
-  router.read("GET /accounts", list_accounts)
+pub fn add_routes(edit router: http.Router<access.Login>) {
+  router.query("GET /accounts", list_accounts)
   router.change("PUT /accounts/:name", put_account)
   router.change("DELETE /accounts/:name", delete_account)
   router.change("POST /accounts/:name/token", replace_token)
@@ -19,8 +19,8 @@ pub fn add_routes(edit router: http.Router<Text>) {
 
 data Account is Json, Row { name: Code, role: Role, companies: List<Code> }
 
-fn list_accounts(controller: Controller) -> List<Account> {
-  db.all<Account>("""
+fn list_accounts(controller: Controller, edit tx: Tx) -> List<Account> {
+  tx.all<Account>("""
     select name, role, array(
       select company from {access.assignments(controller)}
       where assignment.account = account.name order by company) as companies

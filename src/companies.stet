@@ -2,22 +2,22 @@
 import error
 import json { Json }
 import server/db { Tx }
-import server/http { SignedIn }
+import server/http
 import server/row
 import server/verbs { Verbs }
-import ./access { Controller }
+import ./access { Colleague, Controller }
 import ./consolidation { Company }
 import ./terms { Code, Currency, Name }
 
-pub fn add_routes(edit router: http.Router<Text>) {
-  router.read("GET /companies", list_companies)
+pub fn add_routes(edit router: http.Router<access.Login>) {
+  router.query("GET /companies", list_companies)
   router.change("PUT /companies/:company", put_company)
   router.change("DELETE /companies/:company", delete_company)
 }
 
 // Accountants need the other companies' codes, to name them as buyers and sellers.
-fn list_companies(_: SignedIn<Text>) -> List<Company> {
-  db.all<Company>("select * from company order by code")
+fn list_companies(_: Colleague, edit tx: Tx) -> List<Company> {
+  tx.all<Company>("select * from company order by code")
 }
 
 // With the limits on headings and lines, this bounds the work of one statement.

@@ -32,7 +32,7 @@ pub fn save(
   month: YearMonth,
   statement: Statement,
 ) -> Final {
-  finalized_by = controller.id
+  finalized_by = controller.name
   finalized_at = row.required(tx.execute_one<Moment>("""
     insert into {access.final_statements(controller)} (head, month, statement, finalized_by, finalized_at)
     values ({head}, {month}, {json.AsText(statement)}, {finalized_by}, now())

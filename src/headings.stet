@@ -3,17 +3,17 @@ import error
 import json { Json }
 import sql { Row }
 import server/db { Tx }
-import server/http { SignedIn }
+import server/http
 import server/row
 import server/verbs { Verbs }
-import ./access { Bookkeeper, Controller }
+import ./access { Bookkeeper, Colleague, Controller }
 import ./companies
 import ./consolidation { Heading }
 import ./postings { Mappings }
 import ./terms { Code, Kind, LocalHeading, Name }
 
-pub fn add_routes(edit router: http.Router<Text>) {
-  router.query("GET /headings", (_: SignedIn<Text>, edit tx: Tx) => in_order(edit tx))
+pub fn add_routes(edit router: http.Router<access.Login>) {
+  router.query("GET /headings", (_: Colleague, edit tx: Tx) => in_order(edit tx))
   router.change("PUT /headings/:heading", put_heading)
   router.change("DELETE /headings/:heading", delete_heading)
   router.query("GET /companies/:company/mappings", list_mappings)

@@ -8,7 +8,7 @@ import system
 import server/config
 import server/db { Db }
 import server/http
-import ./access { Role }
+import ./access
 import ./books
 import ./companies
 import ./consolidation
@@ -36,7 +36,7 @@ claim before finals.save(_, _, head, month, statement) inside db.change {
   }
 }
 
-fn add_routes(edit router: http.Router<Text>) {
+fn add_routes(edit router: http.Router<access.Login>) {
   // Every write names what it sets, so it's safe to repeat without a key.
   router.ignore_idempotency_keys()
   companies.add_routes(edit router)
@@ -66,7 +66,7 @@ pub fn main() {
     fail config.invalid("ADMIN_TOKEN", "it's under 16 bytes, so it could be guessed")
   }
 
-  http_config = http.Config { max_body: 65_536, staff_role: Int(Role.controller) }
+  http_config = http.Config { max_body: 65_536 }
 
   // Check the settings first, since a migration can't be undone.
   http_config.validate(host)

@@ -4,13 +4,13 @@ import json { Json }
 import sql { Row }
 import time { YearMonth }
 import server/db { Tx }
-import server/http { SignedIn }
+import server/http
 import server/verbs { Verbs }
-import ./access { Controller }
+import ./access { Colleague, Controller }
 import ./terms { Currency, Rate }
 
-pub fn add_routes(edit router: http.Router<Text>) {
-  router.read("GET /rates/:month", list_rates)
+pub fn add_routes(edit router: http.Router<access.Login>) {
+  router.query("GET /rates/:month", list_rates)
   router.change("PUT /rates/:month/:from/:to", put_rate)
   router.change("DELETE /rates/:month/:from/:to", delete_rate)
 }
@@ -23,8 +23,8 @@ Quote is Row {
   to as "to_currency"
 }
 
-fn list_rates(_: SignedIn<Text>, month: YearMonth) -> List<Quote> {
-  db.all<Quote>("select * from rate where month = {month} order by from_currency, to_currency")
+fn list_rates(_: Colleague, edit tx: Tx, month: YearMonth) -> List<Quote> {
+  tx.all<Quote>("select * from rate where month = {month} order by from_currency, to_currency")
 }
 
 data NewRate is Json { rate: Rate }

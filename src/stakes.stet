@@ -12,7 +12,7 @@ import ./companies
 import ./ownership { Register, Stake }
 import ./terms { Code }
 
-pub fn add_routes(edit router: http.Router<Text>) {
+pub fn add_routes(edit router: http.Router<access.Login>) {
   router.query("GET /companies/:company/owners", list_entries)
   router.change("PUT /companies/:company/owners/:month", put_entry)
   router.change("DELETE /companies/:company/owners/:month", delete_entry)

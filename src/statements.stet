@@ -17,7 +17,7 @@ import ./postings { TooLarge }
 import ./spreadsheet
 import ./terms { Code }
 
-pub fn add_routes(edit router: http.Router<Text>) {
+pub fn add_routes(edit router: http.Router<access.Login>) {
   router.query("GET /groups/:head/statements/:month", show)
   router.query("GET /groups/:head/statements/:month/csv", download)
   router.change("POST /groups/:head/statements/:month/finalize", finalize)

@@ -12,7 +12,7 @@ import ./companies
 import ./finals
 import ./terms { Code, Currency, Kind, Line, LocalHeading }
 
-pub fn add_routes(edit router: http.Router<Text>) {
+pub fn add_routes(edit router: http.Router<access.Login>) {
   router.query("GET /companies/:company/submissions", list_submissions)
   router.query("GET /companies/:company/submissions/:month", show_submission)
   router.change("PUT /companies/:company/submissions/:month", put_submission)
