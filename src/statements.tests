@@ -2,7 +2,7 @@ import keys
 import sql
 import tasks
 import server/db
-import server/scenarios { Reply, kill, start, wait }
+import server/scenarios { Reply, kill, set_peer, start, wait }
 import server/test_db
 import ./database
 import ./main
@@ -319,6 +319,22 @@ test "a submission that races with finalizing is either in the statement or refu
     expect statuses[0] is 204 | 409
     expect row_at(january, "rows.0.figures.companies.0") == sold
     expect admin().get("/companies/hq/submissions/2027-01").json_at("lines.0.amount") == sold
+  })
+}
+
+// A slow database makes finalizing take seconds, as it does for a large group.
+test "a month can be finalized while submissions for the next one keep coming" {
+  with_group(() => {
+    set_peer("sql", :slow(200ms))
+    _ = tasks.map_index(2, at => {
+      if at == 0 {
+        expect finalize_january().status() == 201
+      } else {
+        for _ in 0..40 {
+          set("/companies/uk/submissions/2027-02", `{"currency":"GBP","lines":[]}`)
+        }
+      }
+    })
   })
 }
 
