@@ -26,6 +26,7 @@
 - A line keeps its effect on profit under any heading, so income that's mapped to an expense heading lowers that expense.
 - A statement has a row for every heading: income first, and then by code. Its columns are the head, and then the members by code.
 - Each group is finalized separately, and that locks its members' submissions for the month. Rates, mappings and shares can still change, so a parent that's finalized later may use other ones than its subgroup did.
+- If finalizing keeps conflicting with other writes, they wait while it tries again alone. For the largest group that's about 10 s.
 - A company's currency is fixed once it has submitted. A company or a heading can be deleted only while nothing refers to it. A final statement keeps its own copy of the headings.
 - A token and its role are checked once the whole request has arrived. Work that has begun by the time they're revoked may still finish.
 - Codes are 1 to 40 of a-z, 0-9, - and _, and names are up to 100 characters. There can be 500 companies, 500 headings, and 2,000 lines in a submission.

@@ -74,6 +74,10 @@ pub fn main() {
   // Transactions behave as if they ran one at a time, across all copies of the server. So what a
   // handler has checked is still true when it commits.
   var opened = db.open_from_settings(db.all_serializable())
+
+  // A transaction that keeps conflicting gets a turn by itself, but only if it fits in this time.
+  // Finalizing a large group takes seconds, and would otherwise lose to every submission.
+  opened.max_write_pause = 30s
   opened.migrate<database.Migrations>()
 
   // Up to four cores serve requests. They share what's created above, and the database's
