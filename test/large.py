@@ -6,6 +6,7 @@ Only FULL of the companies have the largest submission and list of owners. slow/
 import os
 import sys
 import time
+from concurrent import futures
 from decimal import Decimal
 
 sys.dont_write_bytecode = True
@@ -36,10 +37,16 @@ def add_company(at, code):
 
 
 def timed(method, path, status):
+    """The server has to stay healthy meanwhile, which it isn't if a core is held for a second."""
     began = time.monotonic()
-    reply = call(method, path, status=status)
+    with futures.ThreadPoolExecutor(50) as pool:
+        reply, probes = pool.submit(call, method, path, status=status), []
+        while futures.wait([reply], timeout=0.05).not_done:
+            probes.append(pool.submit(call, "GET", "/healthz", status=200))
+    for probe in probes:
+        probe.result()
     print(f"{method} …{path[-24:]}: {time.monotonic() - began:.1f} s")
-    return reply
+    return reply.result()
 
 
 with server():
