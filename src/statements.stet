@@ -2,6 +2,7 @@
 import codec
 import error
 import json { Json }
+import serving
 import sha256
 import time { YearMonth }
 import url
@@ -32,7 +33,14 @@ data Draft { fingerprint: Text, statement: Statement }
 
 fn fingerprint_of(statement: Statement) -> Text { codec.hex(sha256.sha256(json.encode(statement))) }
 
+// The largest group takes over a second to add up, so this gives other requests their turns.
 fn show(controller: Controller, edit tx: Tx, head: Code, month: YearMonth) -> Report {
+  claim before report_on(_, _, of_head, of_month) { (of_head, of_month) == (head, month) }
+
+  serving.yielding(() => report_on(controller, edit tx, head, month))
+}
+
+fn report_on(controller: Controller, edit tx: Tx, head: Code, month: YearMonth) -> Report {
   // A draft is made from the books of the group and the month that were asked for.
   claim if succeeds and result is :draft(draft) {
     any books.load(_, _, loaded_head, loaded_month) returned loaded {

@@ -108,7 +108,7 @@ test "figures that are too large are refused" {
   with_group(() => {
     set("/rates/2027-01/GBP/EUR", `{"rate":100000000}`)
     expect submit("shop", "GBP", ["Sold 999999999999999"]).status() == 204
-    expect admin().get(january).status() == 422
+    expect admin().get(january).status() == 422 and finalize_january().status() == 422
   })
 }
 

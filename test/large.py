@@ -66,5 +66,5 @@ with server():
     draft = timed("GET", path, 200)["statement"]
     assert draft["profit"]["total"] == 500 * AMOUNT
     assert len(draft["unmatched_trade"]) == 499 * FULL
-    assert timed("POST", f"{path}/finalize", 201)["statement"] == draft
+    assert call("POST", f"{path}/finalize", status=201)["statement"] == draft
     assert len(timed("GET", f"{path}/csv", 200).splitlines()) == 506
