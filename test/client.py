@@ -42,7 +42,7 @@ def server():
                 break
             except ConnectionRefusedError:
                 time.sleep(0.05)
-        yield
+        yield process
     finally:
         process.terminate()
         process.wait()

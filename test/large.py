@@ -4,6 +4,7 @@
 Only FULL of the companies have the largest submission and list of owners. slow/largest.sh makes it all 500.
 """
 import os
+import signal
 import sys
 import time
 from concurrent import futures
@@ -49,7 +50,20 @@ def timed(method, path, status):
     return reply.result()
 
 
-with server():
+def slowed(process, method, path, status):
+    """Runs the server for a fifth of the time, as a container's CPU limit might."""
+    with futures.ThreadPoolExecutor() as pool:
+        reply = pool.submit(call, method, path, status=status)
+        while futures.wait([reply], timeout=0.01).not_done:
+            process.send_signal(signal.SIGSTOP)
+            try:
+                time.sleep(0.04)
+            finally:
+                process.send_signal(signal.SIGCONT)
+    return reply.result()
+
+
+with server() as process:
     for code in CODES:
         call("PUT", f"/companies/{code}", dict(name="💶" * 100, currency="EUR"))
         call("PUT", f"/headings/{code}", dict(name="💶" * 100, kind="income"))
@@ -66,5 +80,5 @@ with server():
     draft = timed("GET", path, 200)["statement"]
     assert draft["profit"]["total"] == 500 * AMOUNT
     assert len(draft["unmatched_trade"]) == 499 * FULL
-    assert call("POST", f"{path}/finalize", status=201)["statement"] == draft
+    assert slowed(process, "POST", f"{path}/finalize", 201)["statement"] == draft
     assert len(timed("GET", f"{path}/csv", 200).splitlines()) == 506
