@@ -36,6 +36,9 @@ claim before finals.save(_, _, head, month, statement) inside db.change {
   }
 }
 
+// The most that working out one statement may take.
+const statement_time = 30s
+
 fn add_routes(edit router: http.Router<access.Login>) {
   // Every write names what it sets, so it's safe to repeat without a key.
   router.ignore_idempotency_keys()
@@ -47,8 +50,8 @@ fn add_routes(edit router: http.Router<access.Login>) {
     submissions.add_routes(edit group)
   })
 
-  // These leave room for the largest group that the quotas allow, which slow/largest.py tries.
-  router.with(http.Options { cpu: 30s, memory: 2 << 30, time_limit: 3m }, group => {
+  // These leave room for the largest group that the quotas allow, which slow/largest.sh tries.
+  router.with(http.Options { cpu: statement_time, memory: 2 << 30, time_limit: 3m }, group => {
     stakes.add_routes(edit group)
     statements.add_routes(edit group)
   })
@@ -77,7 +80,10 @@ pub fn main() {
 
   // A transaction that keeps conflicting gets a turn by itself, but only if it fits in this time.
   // Finalizing a large group takes seconds, and would otherwise lose to every submission.
-  opened.max_write_pause = 30s
+  opened.max_write_pause = statement_time
+
+  // To the database, a transaction is idle while its statement is added up.
+  opened.idle_transaction_timeout = statement_time
   opened.migrate<database.Migrations>()
 
   // Up to four cores serve requests. They share what's created above, and the database's
