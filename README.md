@@ -75,6 +75,7 @@ The proofs start from what the database's queries return, and end at the stateme
 - The head's share of a member is each owning member's stake times the head's share of that owner, rounded down at the 16th place and added up. It's never more than the members hold, and a company that's all held by wholly owned members is wholly owned.
 
 **When there's a statement**
+- A member counts as having submitted exactly when the query for that month finds it. Its books have every line that was read, mapped or not, and just the mappings that were read with them.
 - Books are reported as incomplete exactly when a member lacks a submission, a rate or a mapping, and `missing` names just those.
 - Complete books are refused as too large exactly when their translated lines come to more than 10^16, ignoring signs.
 

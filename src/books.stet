@@ -43,18 +43,41 @@ pub fn load(edit tx: Tx, controller: Controller, head: Code, month: YearMonth) -
     }
   }
 
+  claim if succeeds {
+    any headings.in_order(_) returned found { found == result.headings }
+  }
+
+  // A member has lines just if it has submitted that month, and they're the ones that were read.
+  claim if succeeds {
+    any submitters(_, _, of_month) returned found {
+      of_month == month and every member in result.members {
+        (member.lines is not none) == found.has(member.company.code)
+      }
+    }
+  }
+
+  claim if succeeds {
+    every member in result.members {
+      member.lines is none or any mapped_lines(_, _, of_company, of_month) returned rows {
+        (of_company, of_month) == (member.company.code, month) and has_rows(member, rows)
+      }
+    }
+  }
+
   _ = companies.find(edit tx, head)
   shares = ownership.shares(stakes.register(edit tx, month), head)
   group = tx.all<Company>("select * from company where code = any({shares.keys()})")
-  submitted = Set.of(
-    tx.all<Code>("select company from {access.submissions(controller)} where month = {month}")
-  )
+  submitted = Set.of(submitters(edit tx, controller, month))
 
   var members = List<Member>()
   codes = in_column_order(shares, head)
   for at, code in codes {
     invariant members.size == at and every done, member in members {
       member.company.code == codes[done] and shares.get(codes[done]) == some(member.share)
+    }
+
+    invariant every member in members {
+      (member.lines is not none) == submitted.has(member.company.code)
     }
 
     company =
@@ -87,7 +110,41 @@ fn in_column_order(shares: Map<Code, Share>, head: Code) -> List<Code> {
   [head] + shares.keys().filter(code => code != head).sorted()
 }
 
+fn submitters(edit tx: Tx, controller: Controller, month: YearMonth) -> List<Code> {
+  tx.all<Code>("select company from {access.submissions(controller)} where month = {month}")
+}
+
 data MappedLine is Row { line: Line, group_heading: Code? }
+
+fn mapped_lines(
+  edit tx: Tx,
+  controller: Controller,
+  company: Code,
+  month: YearMonth,
+) -> List<MappedLine> {
+  tx.all<MappedLine>("""
+    select kind, heading, amount, counterparty, group_heading from {access.lines(controller)}
+    left join mapping on mapping.company = line.company and mapping.local_heading = line.heading
+    where line.company = {company} and month = {month} order by position
+    """)
+}
+
+// Whether the member has each row's line, even if it's unmapped, and just the rows' mappings.
+spec fn has_rows(member: Member, rows: [MappedLine]) -> Bool {
+  member.lines is some(lines)
+    and lines.size == rows.size
+    and every at, row in rows { lines[at] == row.line }
+    and maps_rows(member.mappings, rows)
+}
+
+spec fn maps_rows(mappings: Mappings, rows: [MappedLine]) -> Bool {
+  every row in rows { row.group_heading is none or mappings.has(row.line.heading) }
+    and every local, heading in mappings {
+      any row in rows {
+        row.line.heading == local and row.group_heading == some(heading)
+      }
+    }
+}
 
 fn with_lines(
   edit tx: Tx,
@@ -97,15 +154,20 @@ fn with_lines(
   month: YearMonth,
 ) -> Member {
   claim if succeeds { result.company == company and result.share == share }
+  claim if succeeds {
+    any mapped_lines(_, _, of_company, of_month) returned found {
+      (of_company, of_month) == (company.code, month) and has_rows(result, found)
+    }
+  }
 
-  rows = tx.all<MappedLine>("""
-    select kind, heading, amount, counterparty, group_heading from {access.lines(controller)}
-    left join mapping on mapping.company = line.company and mapping.local_heading = line.heading
-    where line.company = {company.code} and month = {month} order by position
-    """)
+  rows = mapped_lines(edit tx, controller, company.code, month)
 
   var lines = List<Line>(), mappings = Mappings()
-  for row in take rows {
+  spec all_rows = rows
+  for at, row in take rows {
+    invariant lines.size == at and every done, line in lines { line == all_rows[done].line }
+    invariant maps_rows(mappings, all_rows[..at])
+
     if row.group_heading is some(heading) { mappings[row.line.heading] = heading }
     lines.push(row.line)
   }
