@@ -67,18 +67,41 @@ pub fn excess_by_seller(trades: [Trade], ledgers: [Ledger]) -> Map<Code, Money> 
     (result.get(seller.company) else 0).units == excess_of(seller.company, ledgers)
   }
 
-  differences = Map.of(trades, trade => ((trade.seller, trade.buyer), trade.sold - trade.bought))
-  Map.of(ledgers, seller => (seller.company, excess(seller.company, differences, ledgers)))
-}
+  differences = by_parties(trades, ledgers)
+  var found = Map<Code, Money>()
+  for at, seller in ledgers {
+    invariant every done in ledgers[..at] {
+      (found.get(done.company) else 0).units == excess_of(done.company, ledgers)
+    }
 
-fn excess(seller: Code, differences: Map<(Code, Code), Money>, ledgers: [Ledger]) -> Money {
-  proved require every buyer in ledgers {
-    (differences.get((seller, buyer.company)) else 0).units
-        == difference_of(seller, buyer.company, ledgers)
-      and (differences.get((buyer.company, seller)) else 0).units
-        == difference_of(buyer.company, seller, ledgers)
+    found[seller.company] = excess(seller.company, differences, ledgers)
   }
 
+  found
+}
+
+// What's sold less what's bought, for each seller and buyer who disagree.
+type Differences = Map<(Code, Code), Money>
+
+fn by_parties(trades: [Trade], ledgers: [Ledger]) -> Differences {
+  proved require lists_differences(trades, ledgers)
+  claim has_differences(result, ledgers)
+
+  var differences = Differences()
+  for at, trade in trades {
+    invariant every done in trades[..at] { differences.has((done.seller, done.buyer)) }
+    invariant every parties, amount in differences {
+      amount.units == difference_of(parties.0, parties.1, ledgers)
+    }
+
+    differences[(trade.seller, trade.buyer)] = trade.sold - trade.bought
+  }
+
+  differences
+}
+
+fn excess(seller: Code, differences: Differences, ledgers: [Ledger]) -> Money {
+  proved require has_differences(differences, ledgers) and worksheet.is_member(seller, ledgers)
   claim result.units == excess_of(seller, ledgers)
 
   ledgers.sum(buyer => {
@@ -102,6 +125,15 @@ pub spec fn uncanceled(difference: Int, opposite: Int) -> Int {
 
 spec fn difference_of(seller: Code, buyer: Code, ledgers: [Ledger]) -> Int {
   posted(sales(seller, buyer), ledgers) + posted(purchases(seller, buyer), ledgers)
+}
+
+spec fn has_differences(differences: Differences, ledgers: [Ledger]) -> Bool {
+  every from in ledgers {
+    every to in ledgers {
+      (differences.get((from.company, to.company)) else 0).units
+        == difference_of(from.company, to.company, ledgers)
+    }
+  }
 }
 
 pub spec fn excess_of(seller: Code, ledgers: [Ledger]) -> Int {
