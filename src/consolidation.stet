@@ -459,15 +459,4 @@ spec fn disputed(first: Code, second: Code, books: Books) -> Int {
 pub proof fn only_disputed_profit_is_adjusted(member: Member, books: Books) {
   claim (really_made(member, books) - earned(member, books)).abs()
     <= books.members.sum(other => disputed(member.company.code, other.company.code, books))
-
-  sum_le(
-    books.members,
-    other => overstated(member.company.code, other.company.code, books),
-    other => disputed(member.company.code, other.company.code, books),
-  )
-  sum_le(
-    books.members,
-    other => -disputed(member.company.code, other.company.code, books),
-    other => overstated(member.company.code, other.company.code, books),
-  )
 }

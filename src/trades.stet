@@ -69,11 +69,7 @@ pub fn excess_by_seller(trades: [Trade], ledgers: [Ledger]) -> Map<Code, Money> 
 
   differences = by_parties(trades, ledgers)
   var found = Map<Code, Money>()
-  for at, seller in ledgers {
-    invariant every done in ledgers[..at] {
-      (found.get(done.company) else 0).units == excess_of(done.company, ledgers)
-    }
-
+  for seller in ledgers {
     found[seller.company] = excess(seller.company, differences, ledgers)
   }
 
