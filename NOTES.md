@@ -2,9 +2,14 @@
 
 ## Open questions about the spec
 - **Which companies are "the group being reported"?** Any company can head a report. Its group is itself, and each company of which members together hold more than 50% in that month. A company held at 50% or less is an outsider.
-- **What if the seller and the buyer report different amounts?** Each side is removed in full, so the total has only trade with outsiders. The difference is listed beside the table, and doesn't stop a month from being finalized, since the spec names only three things that do.
+- **What if the seller and the buyer report different amounts?** Each side is removed in full, so the total has only trade with outsiders. The difference is listed in the JSON, though not in the CSV, and doesn't stop a month from being finalized, since the spec names only three things that do.
 - **Which profit do minority owners share in?** Their company's own, trade with members included, and losses too. Where a sale's two sides differ, the difference is taken from the seller's profit first, so nobody has a share of profit that the group didn't make. Two members' opposite differences cancel before that, as they do when both book a rebate as income, or a recharge as an expense.
 - **Can a final month be reopened?** No. A correction goes in a later month.
+- **Should a final subgroup fix the month's rates, mappings and shares?** It doesn't, so a parent that's finalized later can show the same company at another rate. Fixing them would keep the two alike, but a wrong rate couldn't then be corrected for the parent.
+- **Can a submission be withdrawn?** No, only replaced. One that's sent for the wrong month counts as that month's, even once it's emptied, so the month can be finalized without the real figures. The alternative is to let an open one be deleted.
+- **Can a company change its currency?** Not once it has submitted, even to correct a mistake or to join the euro. The alternative is to date it, as its owners are.
+- **Does any currency need three places?** Each has two, since the spec speaks of cents, so an amount such as 1.125 KWD is refused. The alternative is to take three and round them in translation.
+- **Which months may an accountant submit?** Any from 0000 to 9999, so one account could store over 100 GB. The alternative is for a controller to open each month.
 
 ## What must always hold
 1. Every row adds across exactly, in whole cents: the companies plus the removals make the total.
@@ -18,15 +23,15 @@
 ## Other rules
 - Membership and shares go by whole months. A head's share is multiplied along each chain of members, and the chains are added, rounding down at the 16th place of a percent.
 - No company may own a part of itself in any month, even through others. A company's stakes come to 100% at most, and it has up to 100 owners, with percentages of up to 4 places.
-- Every currency has two places. Each line is translated by itself, and half a cent goes away from zero.
+- Each line is translated by itself, and half a cent goes away from zero.
 - A rate is for one month and one direction, and is never inverted or chained. A member in another currency needs one even if it has no lines. It's above 0, at most 100,000,000, and has up to 10 places.
 - A submission with no lines counts as submitted. One that repeats a kind, heading and counterparty is refused, as is an unknown counterparty, the company itself, or another currency than the company's.
 - An amount may be negative, and is under 10^15 in size. If a group's translated lines come to more than 10^16, ignoring signs, its statement gets 422.
 - Local headings are matched exactly, and a line of zero needs a mapping too. Mappings aren't dated, so a change reaches every month that isn't final.
 - A line keeps its effect on profit under any heading, so income that's mapped to an expense heading lowers that expense.
 - A statement has a row for every heading: income first, and then by code. Its columns are the head, and then the members by code.
-- Each group is finalized separately, and that locks its members' submissions for the month. Rates, mappings and shares can still change, so a parent that's finalized later may use other ones than its subgroup did.
+- Each group is finalized separately, and that locks its members' submissions for the month.
 - If finalizing keeps conflicting with other writes, they wait while it tries again alone. For the largest group that's about 10 s.
-- A company's currency is fixed once it has submitted. A company or a heading can be deleted only while nothing refers to it. A final statement keeps its own copy of the headings.
+- A company or a heading can be deleted only while nothing refers to it. A final statement keeps its own copy of the headings.
 - A token and its role are checked once the whole request has arrived. Work that has begun by the time they're revoked may still finish.
 - Codes are 1 to 40 of a-z, 0-9, - and _, and names are up to 100 characters. There can be 500 companies, 500 headings, and 2,000 lines in a submission.

@@ -105,8 +105,9 @@ The proofs start from what the database's queries return, and end at the stateme
 - That the SQL finds the right stakes, companies, headings, rates, mappings and lines, and saves and returns a final statement unchanged.
 - That no statement panics. That rests on no sum overflowing under the limit above, and on the routes refusing circles of ownership and stakes of over 100%.
 - The order of rows, of the columns after the head's, and of the lists, and that nothing is listed twice.
-- That the routes pass on `missing` and the refusal of large books as they are, and refuse nothing else that's valid.
-- The JSON and the CSV, and that a misspelled or misplaced fingerprint is refused.
-- Who may do what, and that no reply to an accountant gives away another company's submission.
+- That the routes pass on the statement, `missing` and the refusal of large books as they are, and refuse nothing else that's valid.
+- The JSON and the CSV.
+- That a draft's fingerprint changes with its statement, and that a misspelled or misplaced one is refused.
+- Who may do what, even if their access ends while they send a request, and that no reply to an accountant gives away another company's submission.
 
-The tests include races, crashes, writes that go straight to the database, generated requests, and a model in exact fractions that's compared with the running server. The largest group that the quotas allow has a million lines. Its statement took about 8 s and 1.6 GB, in slow/largest.sh.
+The tests include races, crashes, writes that go straight to the database, generated requests, and a model in exact fractions that's compared with the running server. The largest group that the quotas allow has a million lines. Its statement took about 10 s, in slow/largest.sh, and each request for it that's running needs about 1.5 GB. Finalizing it holds one core for about a second, in which `/healthz` may give 503.
