@@ -1,15 +1,7 @@
 # Notes
 
 ## Open questions about the spec
-- **Which companies are "the group being reported"?** Any company can head a report. Its group is itself, and each company of which members together hold more than 50% in that month. A company held at 50% or less is an outsider.
-- **What if the seller and the buyer report different amounts?** Each side is removed in full, so the total has only trade with outsiders. The difference is listed in the JSON, though not in the CSV, and doesn't stop a month from being finalized, since the spec names only three things that do.
-- **Which profit do minority owners share in?** Their company's own, trade with members included, and losses too. Where a sale's two sides differ, the difference is taken from the seller's profit first, so nobody has a share of profit that the group didn't make. Two members' opposite differences cancel before that, as they do when both book a rebate as income, or a recharge as an expense.
-- **Can a final month be reopened?** No. A correction goes in a later month.
-- **Should a final subgroup fix the month's rates, mappings and shares?** It doesn't, so a parent that's finalized later can show the same company at another rate. Fixing them would keep the two alike, but a wrong rate couldn't then be corrected for the parent.
-- **Can a submission be withdrawn?** No, only replaced. One that's sent for the wrong month counts as that month's, even once it's emptied, so the month can be finalized without the real figures. The alternative is to let an open one be deleted.
-- **Can a company change its currency?** Not once it has submitted, even to correct a mistake or to join the euro. The alternative is to date it, as its owners are.
-- **Does any currency need three places?** Each has two, since the spec speaks of cents, so an amount such as 1.125 KWD is refused. The alternative is to take three and round them in translation.
-- **Which months may an accountant submit?** Any from 0000 to 9999, so one account could store over 100 GB. The alternative is for a controller to open each month.
+None.
 
 ## What must always hold
 1. Every row adds across exactly, in whole cents: the companies plus the removals make the total.
@@ -19,8 +11,21 @@
 5. A month isn't finalized while a submission, an exchange rate or a heading's mapping is missing.
 6. A final statement never changes, and nor do the submissions behind it.
 7. An accountant sees and changes only their own companies' figures, and only a controller sets mappings, rates and shares.
+8. A withdrawn submission is missing, so no group that needs it can be finalized until it's sent again.
+9. A submission behind a final statement can't be withdrawn. If withdrawing and finalizing race, they never both succeed.
+10. The CSV lists exactly the unmatched trade that the same statement's JSON does.
+11. A draft shows the books of the group and the month that were asked for.
 
 ## Other rules
+- Any company can head a report. Its group is itself, and each company of which members together hold more than 50% in that month. A company held at 50% or less is an outsider.
+- Both sides of a trade between members are removed in full, so the total has only trade with outsiders. A difference between them is listed in the JSON and the CSV, and doesn't stop a month from being finalized.
+- Minority owners share in their company's own profit, trade with members included, and losses too. Where a sale's two sides differ, the difference is taken from the seller's profit first, so nobody has a share of profit that the group didn't make. Two members' opposite differences cancel before that, as they do when both book a rebate as income, or a recharge as an expense.
+- A final month can't be reopened. A correction goes in a later month.
+- A final subgroup doesn't fix rates, mappings or shares for its parent.
+- A company's currency can't change while it has a submission.
+- Amounts have two places in every currency.
+- An accountant may submit any month, from 0000 to 9999.
+- Whoever may submit for a company may withdraw its submission, and it's then as if that had never been sent. Mappings and other months stay.
 - Membership and shares go by whole months. A head's share is multiplied along each chain of members, and the chains are added, rounding down at the 16th place of a percent.
 - No company may own a part of itself in any month, even through others. A company's stakes come to 100% at most, and it has up to 100 owners, with percentages of up to 4 places.
 - Each line is translated by itself, and half a cent goes away from zero.
