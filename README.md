@@ -57,6 +57,7 @@ Each needs a bearer token, apart from `GET /healthz`. A controller may call them
 | `GET`* or `PATCH /companies/:company/mappings` | `{mappings: {local heading: group heading}}`. A null removes one, and those left out stay |
 | `GET /rates/:month`, `PUT` or `DELETE /rates/:month/:from/:to` | `{rate}`: what one unit of `from` is worth in `to` |
 | `GET`* `/companies/:company/submissions`, `GET`* or `PUT`* `…/submissions/:month` | `{currency, lines: [{kind, heading, amount, counterparty}]}` replaces the month. Give a `counterparty` whenever the buyer or seller is a registered company |
+| `DELETE`* `/companies/:company/submissions/:month` | Withdraws it, as if it had never been sent. It's 404 if there's none, and 409 `month_is_final` if any final statement includes it. Sending no lines doesn't withdraw a month |
 | `GET /groups/:head/statements/:month` | The report on the group that any company heads, in that company's currency |
 | `GET /groups/:head/statements/:month/csv` | Its table, or 409 if it's incomplete |
 | `POST /groups/:head/statements/:month/finalize` | The final report, with 201, or 200 for a repeat. It's 409 if it's incomplete, or if you pass a draft's `?fingerprint=` and the statement has changed since. Any other name in the query, or a body other than `{}`, gets 400 |
@@ -65,6 +66,14 @@ A report's `status` is `incomplete`, `draft` or `final`. An incomplete one has `
 - `currency`, and `columns`, which has each member with its `rate` and `percent_owned`.
 - `rows`, which has the figures for each heading, and the figures `income`, `expenses`, `profit`, `minority` and `owners`. Figures are `{companies, removals, total}`, with `companies` in the order of `columns`. Expenses are negative, so the table adds down too.
 - `unmatched_trade`, which has `{seller, buyer, sold, bought}` wherever two members disagree.
+
+## Before you rely on it
+
+- A final month can't be reopened. Put a correction in a later month.
+- Finalizing a subgroup doesn't fix rates, mappings or shares for its parent, which can later show the same company at another rate.
+- A company's currency can't change while it has a submission. To correct it, withdraw them all first.
+- Amounts have two places in every currency, so 1.125 KWD is refused.
+- An accountant may submit any month. One that's sent by mistake counts as submitted until it's withdrawn.
 
 ## What's proved
 

@@ -73,3 +73,24 @@ pub fn submit(company: Str, currency: Str, lines: [Str]) -> Reply {
   body = `{"currency":"` + currency + `","lines":[` + encoded.join(",") + "]}"
   admin().put("/companies/{company}/submissions/2027-01", body)
 }
+
+// ## README.md's first month
+
+pub const hq_figures: Str = `{"currency":"EUR","lines":[{"kind":"income","heading":"Ventes","amount":1000},{"kind":"expense","heading":"Achats","amount":250,"counterparty":"uk"}]}`
+pub const uk_figures: Str = `{"currency":"GBP","lines":[{"kind":"income","heading":"Turnover","amount":200,"counterparty":"hq"},{"kind":"expense","heading":"Wages","amount":120}]}`
+
+// The scene starts just before the month is finalized.
+pub fn with_first_month(scene: fn()) {
+  with_server(() => {
+    set("/companies/hq", `{"name":"Acme SA","currency":"EUR"}`)
+    set("/companies/uk", `{"name":"Acme Ltd","currency":"GBP"}`)
+    set_owner("uk", "2027-01", "hq", 80)
+    add_headings()
+    map("hq", `{"Ventes":"sales","Achats":"costs"}`)
+    map("uk", `{"Turnover":"sales","Wages":"costs"}`)
+    set("/rates/2027-01/GBP/EUR", `{"rate":1.25}`)
+    set("/companies/hq/submissions/2027-01", hq_figures)
+    set("/companies/uk/submissions/2027-01", uk_figures)
+    scene()
+  })
+}

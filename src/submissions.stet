@@ -16,6 +16,7 @@ pub fn add_routes(edit router: http.Router<access.Login>) {
   router.query("GET /companies/:company/submissions", list_submissions)
   router.query("GET /companies/:company/submissions/:month", show_submission)
   router.change("PUT /companies/:company/submissions/:month", put_submission)
+  router.change("DELETE /companies/:company/submissions/:month", withdraw_submission)
 }
 
 data Summary is Json, Row {
@@ -48,10 +49,7 @@ data LineRow is Row { company: Code, month: YearMonth, position: Int, line: Line
 // Replaces whatever was submitted for the month. Its headings needn't be mapped yet.
 fn put_submission(keeper: Bookkeeper, edit tx: Tx, month: YearMonth, new: NewSubmission) {
   company = keeper.company
-  if finals.has_submission(edit tx, company, month) {
-    fail error.conflict("This month is in a final statement.", code: "month_is_final")
-  }
-
+  check_open(edit tx, company, month)
   if new.currency != companies.find(edit tx, company).currency {
     fail invalid("currency", "This isn't the company's currency.", "wrong_currency")
   }
@@ -71,6 +69,22 @@ fn put_submission(keeper: Bookkeeper, edit tx: Tx, month: YearMonth, new: NewSub
   })
 
   _ = tx.insert_all(keeper.lines(), rows)
+}
+
+// The database deletes its lines with it.
+fn withdraw_submission(keeper: Bookkeeper, edit tx: Tx, month: YearMonth) {
+  claim if succeeds {
+    finals.has_submission(_, keeper.company, month) returned false
+  }
+
+  check_open(edit tx, keeper.company, month)
+  tx.must_change("delete from {keeper.submissions()} where month = {month}")
+}
+
+fn check_open(edit tx: Tx, company: Code, month: YearMonth) {
+  if finals.has_submission(edit tx, company, month) {
+    fail error.conflict("This month is in a final statement.", code: "month_is_final")
+  }
 }
 
 fn check_lines(edit tx: Tx, company: Code, lines: [Line]) {

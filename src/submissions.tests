@@ -1,7 +1,10 @@
 import keys
 import tasks
-import server/scenarios { kill, start }
-import ./scenes { add_accountant, add_company, admin, set, test_keys, with_server }
+import server/scenarios { anonymous, kill, set_peer, start, wait }
+import server/test_db
+import ./scenes {
+  add_accountant, add_company, admin, set, test_keys, uk_figures, with_first_month, with_server,
+}
 
 with scenarios, Keys, keys.KeyChecks = test_keys()
 
@@ -83,5 +86,129 @@ test "a company's currency is fixed once it has submitted" {
     expect admin().put("/companies/uk", `{"name":"UK","currency":"USD"}`).status() == 409
     set("/companies/uk", `{"name":"UK","currency":"GBP"}`)
     set("/companies/hq", `{"name":"HQ","currency":"USD"}`)
+  })
+}
+
+// ## Withdrawing
+
+const hq_january: Str = "/companies/hq/submissions/2027-01"
+const hq_report: Str = "/groups/hq/statements/2027-01"
+const uk_report: Str = "/groups/uk/statements/2027-01"
+
+test "a withdrawn submission is missing until it's sent again" {
+  with_first_month(() => {
+    ann = add_accountant("ann", ["uk"])
+    fingerprint = admin().get(hq_report).text_at("fingerprint")
+    expect ann.delete(january).status() == 204
+    expect ann.get(january).status() == 404 and ann.get("/companies/uk/submissions").body == "[]"
+    expect ann.delete(january).status() == 404
+    for path in [hq_report, uk_report] {
+      expect admin().get(path).body
+        == `{"status":"incomplete","missing":{"submissions":["uk"],"rates":[],"mappings":[]}}`
+      expect admin().get("{path}/csv").status() == 409
+      expect admin().post("{path}/finalize", "").status() == 409
+    }
+
+    expect ann.put(january, uk_figures).status() == 204
+    draft = admin().get(hq_report)
+    expect draft.text_at("fingerprint") == fingerprint
+    expect draft.json_at("statement.owners.total") == "830.00"
+  })
+}
+
+test "a final subgroup's submission can't be withdrawn, but its parent's can" {
+  with_first_month(() => {
+    ann = add_accountant("ann", ["uk"])
+    submitted = ann.get(january).body
+    final = admin().post("{uk_report}/finalize", "")
+    expect final.status() == 201
+    for caller in [ann, admin()] {
+      reply = caller.delete(january)
+      expect reply.status() == 409 and reply.text_at("code") == "month_is_final"
+      expect caller.get(january).body == submitted
+    }
+
+    expect admin().delete(hq_january).status() == 204
+    expect admin().get(uk_report).body == final.body
+  })
+}
+
+test "a final parent keeps its member's submission for that month alone" {
+  with_first_month(() => {
+    february = "/companies/uk/submissions/2027-02"
+    set(february, uk_figures)
+    expect admin().post("{hq_report}/finalize", "").status() == 201
+    expect admin().delete(january).text_at("code") == "month_is_final"
+    expect admin().delete(february).status() == 204
+  })
+}
+
+test "another company's accountant can't withdraw a submission, or tell whether there is one" {
+  with_first_month(() => {
+    ann = add_accountant("ann", ["uk"])
+    draft = admin().get(hq_report).body
+    (sent, unsent) = (ann.delete(hq_january), ann.delete("/companies/hq/submissions/2027-05"))
+    expect sent.status() == 403 and unsent.status() == 403 and sent.body == unsent.body
+    expect anonymous().delete(hq_january).status() == 401
+    expect admin().get(hq_report).body == draft
+
+    expect admin().post("{hq_report}/finalize", "").status() == 201
+    expect ann.delete(hq_january).body == sent.body
+  })
+}
+
+test "a withdrawn submission no longer holds its counterparty or its currency" {
+  with_first_month(() => {
+    for code in ["ch", "zz"] { add_company(code) }
+    set(
+      "/companies/ch/submissions/2027-01",
+      `{"currency":"EUR","lines":[{"kind":"income","heading":"Sold","amount":1,"counterparty":"zz"}]}`,
+    )
+    set("/companies/ch/submissions/2027-02", `{"currency":"EUR","lines":[]}`)
+    expect admin().delete("/companies/zz").status() == 409
+
+    in_francs = `{"name":"ch","currency":"CHF"}`
+    expect admin().delete("/companies/ch/submissions/2027-01").status() == 204
+    expect admin().delete("/companies/zz").status() == 204
+    expect admin().put("/companies/ch", in_francs).status() == 409
+
+    expect admin().delete("/companies/ch/submissions/2027-02").status() == 204
+    expect admin().put("/companies/ch", in_francs).status() == 204
+  })
+}
+
+// A slow database spreads both requests out, so that either can start at each step of the other.
+test "of withdrawing and finalizing at once, just one succeeds" {
+  set_time_limit(120s)
+  with_first_month(() => {
+    submitted = admin().get(january).body
+    delay = 10ms * each(0..=30)
+    set_peer("sql", :slow(10ms))
+    replies = tasks.map_index(2, at => {
+      wait(if at == 0 { 100ms } else { delay })
+      if at == 0 { admin().post("{hq_report}/finalize", "") } else { admin().delete(january) }
+    })
+
+    (finalized, withdrawn) = (replies[0], replies[1])
+    if withdrawn.status() == 204 {
+      expect finalized.status() == 409 and finalized.json_at("missing.submissions") == `["uk"]`
+      expect admin().get(january).status() == 404
+    } else {
+      expect finalized.status() == 201 and withdrawn.text_at("code") == "month_is_final"
+      expect admin().get(january).body == submitted
+    }
+
+    expect admin().get(hq_report).body == finalized.body
+
+    // The delays reach far enough for each side to win.
+    if delay == 0ms { expect withdrawn.status() == 204 }
+    if delay == 300ms { expect withdrawn.status() == 409 }
+  })
+}
+
+test "of two withdrawals at once, one finds nothing" {
+  with_first_month(() => {
+    expect tasks.map_index(2, _ => admin().delete(january).status()).sorted() == [204, 404]
+    expect test_db.rows("select distinct company from line") == [[some("hq")]]
   })
 }

@@ -74,6 +74,9 @@ with server() as process:
     assert len(call("GET", f"/companies/{CODES[-1]}/submissions/2027-01", status=200)["lines"]) == 2000
 
     path = f"/groups/{CODES[0]}/statements/2027-01"
+    timed("DELETE", f"/companies/{CODES[-1]}/submissions/2027-01", 204)
+    assert timed("GET", path, 200)["missing"]["submissions"] == [CODES[-1]]
+    add_company(len(CODES) - 1, CODES[-1])
     assert len(timed("GET", path, 200)["missing"]["mappings"]) == sum(map(len, mappings.values()))
     for code in CODES:
         call("PATCH", f"/companies/{code}/mappings", dict(mappings=mappings[code]))
