@@ -89,6 +89,7 @@ The proofs start from what the database's queries return, and end at the stateme
 - Complete books are refused as too large exactly when their translated lines come to more than 10^16, ignoring signs.
 
 **What it shows,** as a draft and when it's finalized
+- The draft that the route's handler returns shows the books of the group and month asked for. The handler doesn't alter a report of any status once it's made.
 - Each column has its member's own code, name, currency, rate and share.
 - Every row adds across exactly, in whole cents. The income and expense totals add down their headings in every column.
 - A company's cell is the sum of its lines that are mapped to that heading, each translated to the nearest cent. Its profit is the sum of all its lines.
@@ -114,7 +115,7 @@ The proofs start from what the database's queries return, and end at the stateme
 - That the SQL finds the right stakes, companies, headings, rates, mappings and lines, and saves and returns a final statement unchanged.
 - That no statement panics. That rests on no sum overflowing under the limit above, and on the routes refusing circles of ownership and stakes of over 100%.
 - The order of rows, of the columns after the head's, and of the lists, and that nothing is listed twice.
-- That the routes pass on the statement, `missing` and the refusal of large books as they are, and refuse nothing else that's valid.
+- That a final statement, `missing` and the refusal of large books reach the reply as they are, and that the routes refuse nothing else that's valid.
 - The JSON and the CSV.
 - That a draft's fingerprint changes with its statement, and that a misspelled or misplaced one is refused.
 - Who may do what, even if their access ends while they send a request, and that no reply to an accountant gives away another company's submission.

@@ -33,23 +33,31 @@ data Draft { fingerprint: Text, statement: Statement }
 
 fn fingerprint_of(statement: Statement) -> Text { codec.hex(sha256.sha256(json.encode(statement))) }
 
+// Whether the draft is made from books that were read for this group and month.
+spec fn shows_books_of(draft: Draft, head: Code, month: YearMonth) -> Bool {
+  any books.load(_, _, loaded_head, loaded_month) returned loaded {
+    (loaded_head, loaded_month) == (head, month)
+      and consolidation.is_complete(loaded)
+      and consolidation.shows(draft.statement, loaded)
+      and consolidation.divides_profit(draft.statement, loaded)
+  }
+}
+
 // The largest group takes over a second to add up, so this gives other requests their turns.
 fn show(controller: Controller, edit tx: Tx, head: Code, month: YearMonth) -> Report {
   claim before report_on(_, _, of_head, of_month) { (of_head, of_month) == (head, month) }
+  claim if succeeds and result is :draft(draft) { shows_books_of(draft, head, month) }
+
+  // No report is altered on its way out, whatever its status.
+  claim if succeeds {
+    any report_on(_, _, _, _) returned report { identical(report, result) }
+  }
 
   serving.yielding(() => report_on(controller, edit tx, head, month))
 }
 
 fn report_on(controller: Controller, edit tx: Tx, head: Code, month: YearMonth) -> Report {
-  // A draft is made from the books of the group and the month that were asked for.
-  claim if succeeds and result is :draft(draft) {
-    any books.load(_, _, loaded_head, loaded_month) returned loaded {
-      (loaded_head, loaded_month) == (head, month)
-        and consolidation.is_complete(loaded)
-        and consolidation.shows(draft.statement, loaded)
-        and consolidation.divides_profit(draft.statement, loaded)
-    }
-  }
+  claim if succeeds and result is :draft(draft) { shows_books_of(draft, head, month) }
 
   // A month that's final is never worked out again.
   claim before books.load(_, _, _, _) { finals.find(_, _, head, month) returned none }
