@@ -59,13 +59,19 @@ Each needs a bearer token, apart from `GET /healthz`. A controller may call them
 | `GET`* `/companies/:company/submissions`, `GET`* or `PUT`* `…/submissions/:month` | `{currency, lines: [{kind, heading, amount, counterparty}]}` replaces the month. Give a `counterparty` whenever the buyer or seller is a registered company |
 | `DELETE`* `/companies/:company/submissions/:month` | Withdraws it, as if it had never been sent. It's 404 if there's none, and 409 `month_is_final` if any final statement includes it. Sending no lines doesn't withdraw a month |
 | `GET /groups/:head/statements/:month` | The report on the group that any company heads, in that company's currency |
-| `GET /groups/:head/statements/:month/csv` | Its table, or 409 if it's incomplete |
+| `GET /groups/:head/statements/:month/csv` | Its table and any unmatched trade, or 409 if it's incomplete |
 | `POST /groups/:head/statements/:month/finalize` | The final report, with 201, or 200 for a repeat. It's 409 if it's incomplete, or if you pass a draft's `?fingerprint=` and the statement has changed since. Any other name in the query, or a body other than `{}`, gets 400 |
 
 A report's `status` is `incomplete`, `draft` or `final`. An incomplete one has `missing`, which lists `submissions`, `rates` and `mappings`. The others have a `statement`, with:
 - `currency`, and `columns`, which has each member with its `rate` and `percent_owned`.
 - `rows`, which has the figures for each heading, and the figures `income`, `expenses`, `profit`, `minority` and `owners`. Figures are `{companies, removals, total}`, with `companies` in the order of `columns`. Expenses are negative, so the table adds down too.
 - `unmatched_trade`, which has `{seller, buyer, sold, bought}` wherever two members disagree.
+
+If there's unmatched trade, the CSV lists it below the table, after an empty row. Had Acme SA reported a purchase of 240, it would end with:
+
+| Unmatched trade: seller | Buyer | Sold | Bought | Difference |
+|-|-|-:|-:|-:|
+| Acme Ltd | Acme SA | 250.00 | 240.00 | 10.00 |
 
 ## Before you rely on it
 

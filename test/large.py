@@ -65,7 +65,8 @@ def slowed(process, method, path, status):
 
 with server() as process:
     for code in CODES:
-        call("PUT", f"/companies/{code}", dict(name="💶" * 100, currency="EUR"))
+        # A name that looks like a formula makes the longest CSV, since its whole row is quoted.
+        call("PUT", f"/companies/{code}", dict(name="=" + "💶" * 99, currency="EUR"))
         call("PUT", f"/headings/{code}", dict(name="💶" * 100, kind="income"))
     call("PUT", "/companies/extra", dict(name="Extra", currency="EUR"), 409)
     call("PUT", "/headings/extra", dict(name="Extra", kind="income"), 409)
@@ -83,5 +84,7 @@ with server() as process:
     draft = timed("GET", path, 200)["statement"]
     assert draft["profit"]["total"] == 500 * AMOUNT
     assert len(draft["unmatched_trade"]) == 499 * FULL
+    csv_rows = 506 + 2 + 499 * FULL
+    assert timed("GET", f"{path}/csv", 200).count("\r\n") == csv_rows
     assert slowed(process, "POST", f"{path}/finalize", 201)["statement"] == draft
-    assert len(timed("GET", f"{path}/csv", 200).splitlines()) == 506
+    assert timed("GET", f"{path}/csv", 200).count("\r\n") == csv_rows

@@ -1,5 +1,6 @@
 #!/usr/bin/env python3
 """Compares the built server's statements, for random groups, with a model in exact fractions."""
+import csv
 import random
 import sys
 from decimal import Decimal
@@ -19,7 +20,7 @@ def to_cent(exact):
     return Fraction(cents if exact >= 0 else -cents, 100)
 
 
-def expected_table(head, stakes, rates, mappings, lines):
+def expected_statement(head, stakes, rates, mappings, lines):
     """`stakes` lists each company after its owners."""
     owned = {head: Fraction(1)}
     for company, held in stakes.items():
@@ -43,9 +44,13 @@ def expected_table(head, stakes, rates, mappings, lines):
             outside += total(company, lambda line: under(line) and line["counterparty"] not in owned)
         return cells + [outside - sum(cells), outside]
 
-    def difference(seller, buyer):
+    def sides(seller, buyer):
         sold = total(seller, lambda l: l["kind"] == "income" and l["counterparty"] == buyer)
-        return sold + total(buyer, lambda l: l["kind"] == "expense" and l["counterparty"] == seller)
+        return sold, -total(buyer, lambda l: l["kind"] == "expense" and l["counterparty"] == seller)
+
+    def difference(seller, buyer):
+        sold, bought = sides(seller, buyer)
+        return sold - bought
 
     def really_made(company):
         """Its profit, less each difference in its sales that an opposite one doesn't explain."""
@@ -64,7 +69,9 @@ def expected_table(head, stakes, rates, mappings, lines):
     aside = -sum(to_cent(really_made(m) * (1 - owned[m])) for m in members)
     table["minority"] = cells + [aside - sum(cells), aside]
     table["owners"] = [a + b for a, b in zip(table["profit"], table["minority"])]
-    return members, table
+    unmatched = [(seller, buyer, *sides(seller, buyer))
+                 for seller in sorted(members) for buyer in sorted(members) if difference(seller, buyer)]
+    return (members, table), unmatched
 
 
 def table_of(statement):
@@ -72,6 +79,21 @@ def table_of(statement):
     rows.update({name: statement[name] for name in ["income", "expenses", "profit", "minority", "owners"]})
     cells = lambda row: [Fraction(n) for n in row["companies"] + [row["removals"], row["total"]]]
     return [column["code"] for column in statement["columns"]], {n: cells(r) for n, r in rows.items()}
+
+
+def check_unmatched(path, expected):
+    """The JSON and the CSV both have to list just these entries."""
+    statement = call("GET", path, status=200)["statement"]
+    listed = [(t["seller"], t["buyer"], t["sold"], t["bought"]) for t in statement["unmatched_trade"]]
+    assert listed == expected, (path, listed, expected)
+
+    ending = [[seller.upper(), buyer.upper(), str(sold), str(bought), str(sold - bought)]
+              for seller, buyer, sold, bought in listed]
+    if ending:
+        ending = [[], ["Unmatched trade: seller", "Buyer", "Sold", "Bought", "Difference"]] + ending
+    rows = list(csv.reader(call("GET", f"{path}/csv", status=200).splitlines()))
+    padded = [row + [""] * (len(rows[0]) - len(row)) for row in ending]
+    assert rows[len(HEADINGS) + 6:] == padded, (path, rows, padded)
 
 
 def random_lines(company):
@@ -102,15 +124,17 @@ def check_month(month):
     finals = {}
     for head in COMPANIES:
         path = f"/groups/{head}/statements/{month}"
+        expected, unmatched = expected_statement(head, stakes, rates, mappings, lines)
+        check_unmatched(path, unmatched)
         finals[path] = call("POST", f"{path}/finalize", status=201)
-        expected = expected_table(head, stakes, rates, mappings, lines)
+        check_unmatched(path, unmatched)
         assert table_of(finals[path]["statement"]) == expected, (path, finals[path], expected)
     return finals
 
 
 with server():
     for code, currency in COMPANIES.items():
-        call("PUT", f"/companies/{code}", dict(name=code, currency=currency))
+        call("PUT", f"/companies/{code}", dict(name=code.upper(), currency=currency))
     for code, kind in HEADINGS.items():
         call("PUT", f"/headings/{code}", dict(name=code, kind=kind))
     finals = {}
