@@ -70,12 +70,13 @@ fn report_on(controller: Controller, edit tx: Tx, head: Code, month: YearMonth) 
   }
 }
 
+// The largest group's unmatched trade takes seconds to write, so that yields too.
 fn download(controller: Controller, edit tx: Tx, head: Code, month: YearMonth) -> http.Response {
   report = show(controller, edit tx, head, month)
   sheet = match report {
     :incomplete(_) => return reply(409, report)
-    :draft(draft) => spreadsheet.of(draft.statement, "Draft for {month}")
-    :final(saved) => spreadsheet.of(saved.statement, "Final for {month}")
+    :draft(draft) => serving.yielding(() => spreadsheet.of(draft.statement, "Draft for {month}"))
+    :final(saved) => serving.yielding(() => spreadsheet.of(saved.statement, "Final for {month}"))
   }
 
   sheets.download("{head}-{month}.csv", sheet)
