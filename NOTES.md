@@ -35,6 +35,7 @@ None.
 - Local headings are matched exactly, and a line of zero needs a mapping too. Mappings aren't dated, so a change reaches every month that isn't final.
 - A line keeps its effect on profit under any heading, so income that's mapped to an expense heading lowers that expense.
 - A statement has a row for every heading: income first, and then by code. Its columns are the head, and then the members by code.
+- In the CSV's first column, a name that a spreadsheet would convert, such as 007, gets a ' before it, whether it's a heading's or a seller's. In other columns, only a name that could run as a formula does.
 - Each group is finalized separately, and that locks its members' submissions for the month.
 - If finalizing keeps conflicting with other writes, they wait while it tries again alone. For the largest group that's about 10 s.
 - A company or a heading can be deleted only while nothing refers to it. A final statement keeps its own copy of the headings.

@@ -83,7 +83,7 @@ If there's unmatched trade, the CSV lists it below the table, after an empty row
 
 ## What's proved
 
-The proofs start from what the database's queries return, and end at the statement, before it's written as JSON or CSV. They cover calls that return, so they don't rule out a panic, which is a 500.
+The proofs start from what the database's queries return, and end at the statement, before it's turned into the text of the JSON or the CSV. They cover calls that return, so they don't rule out a panic, which is a 500.
 
 **Who is in the group**
 - A statement has one column for each member, with the head first, and is in the head's currency. A company other than the head is a member exactly when members hold more than half of it in that month.
@@ -110,6 +110,12 @@ The proofs start from what the database's queries return, and end at the stateme
 - The route finalizes only the group and month in its path. If it's given a fingerprint, it only saves a statement that has that fingerprint.
 - It never answers that complete books are incomplete. It saves them, or fails with an error.
 
+**Withdrawing**
+- A withdrawal only succeeds if the query for a final statement that includes that company's month found none.
+
+**The CSV**
+- Each entry of a statement's `unmatched_trade` is passed to the code that writes a row, once and in order, and no other is. What that row's cells say is only tested.
+
 ## What's checked at run time
 
 - Each statement checks that income and expenses add down to the profit.
@@ -122,8 +128,9 @@ The proofs start from what the database's queries return, and end at the stateme
 - That no statement panics. That rests on no sum overflowing under the limit above, and on the routes refusing circles of ownership and stakes of over 100%.
 - The order of rows, of the columns after the head's, and of the lists, and that nothing is listed twice.
 - That a final statement, `missing` and the refusal of large books reach the reply as they are, and that the routes refuse nothing else that's valid.
-- The JSON and the CSV.
+- That a withdrawal deletes just that submission and its lines, which are then missing, and that it never succeeds along with a finalization that it races.
+- The text of the JSON and the CSV, and that both show the same unmatched trade.
 - That a draft's fingerprint changes with its statement, and that a misspelled or misplaced one is refused.
 - Who may do what, even if their access ends while they send a request, and that no reply to an accountant gives away another company's submission.
 
-The tests include races, crashes, writes that go straight to the database, generated requests, and a model in exact fractions that's compared with the running server. The largest group that the quotas allow has a million lines. Its statement took about 10 s, in slow/largest.sh, and each request for it that's running needs about 1.5 GB. Finalizing it holds one core for about a second, in which `/healthz` may give 503.
+The tests include races, crashes, writes that go straight to the database, generated requests, and a model in exact fractions that's compared with the running server. The largest group that the quotas allow has a million lines. Its statement took about 10 s, in slow/largest.sh, and each request for it that's running needs about 1.5 GB. Finalizing it holds one core for about a second, in which `/healthz` may give 503. If all 500 of its members disagree with each other, its CSV is up to 590 MB, and takes 5 s more.
