@@ -15,6 +15,9 @@ None.
 9. A submission behind a final statement can't be withdrawn. If withdrawing and finalizing race, they never both succeed.
 10. The CSV lists exactly the unmatched trade that the same statement's JSON does.
 11. A draft shows the books of the group and the month that were asked for.
+12. Every figure in a period's table is exactly the sum of its months' figures for the same company and heading, so two quarters add up to their half year, to the cent.
+13. In a period, every row adds across, and every column adds down to its profit.
+14. A period has no table while any of its months is incomplete, and a final period never changes.
 
 ## Other rules
 - Any company can head a report. Its group is itself, and each company of which members together hold more than 50% in that month. A company held at 50% or less is an outsider.
@@ -38,6 +41,11 @@ None.
 - In the CSV's first column, a name that a spreadsheet would convert, such as 007, gets a ' before it, whether it's a heading's or a seller's. In other columns, only a name that could run as a formula does.
 - Each group is finalized separately, and that locks its members' submissions for the month.
 - If finalizing keeps conflicting with other writes, they wait while it tries again alone. For the largest group that's about 10 s.
+- A period counts each month as the same head's report shows it, all as of one moment. Nothing is translated, shared or rounded again, and reading it locks nothing.
+- A period's columns and rows are those that any of its months has, each named as in the last such month. Headings are matched by code and kind.
+- A period's unmatched trade adds up only the months that list that seller and buyer, and leaves them out if the sums agree.
+- A period gets 422 if any month does, even if another is incomplete, or if it would show a figure over 10^16 in size. That includes the CSV's differences, so the JSON and the CSV are refused together. A sum that isn't shown may be larger.
+- A period that's reversed or over 12 months gets 400, even if its head is unknown too.
 - A company or a heading can be deleted only while nothing refers to it. A final statement keeps its own copy of the headings.
 - A token and its role are checked once the whole request has arrived. Work that has begun by the time they're revoked may still finish.
 - Codes are 1 to 40 of a-z, 0-9, - and _, and names are up to 100 characters. There can be 500 companies, 500 headings, and 2,000 lines in a submission.
