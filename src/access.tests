@@ -32,6 +32,7 @@ fn set_up_company(name: Str) -> Customer {
   set("/rates/2027-01/GBP/EUR", `{"rate":1.25}`)
   _ = accountant.get("/rates/2027-01")
   _ = admin().get("/groups/{name}/statements/2027-01")
+  _ = admin().get("/groups/{name}/periods/2026-12/2027-02")
   december = "/groups/{name}/statements/2026-12"
   reviewed = admin().get(december).text_at("fingerprint")
   expect admin().post("{december}/finalize?fingerprint={reviewed}", "").status() == 201

@@ -15,6 +15,7 @@ import ./consolidation
 import ./finals
 import ./database
 import ./statements
+import ./periods
 import ./rates
 import ./headings
 import ./submissions
@@ -54,6 +55,7 @@ fn add_routes(edit router: http.Router<access.Login>) {
   router.with(http.Options { cpu: statement_time, memory: 2 << 30, time_limit: 3m }, group => {
     stakes.add_routes(edit group)
     statements.add_routes(edit group)
+    periods.add_routes(edit group)
   })
 
   router.health("/healthz", () => true)

@@ -25,11 +25,11 @@ pub fn add_routes(edit router: http.Router<access.Login>) {
 }
 
 // While anything is missing there's no table, since a partial one could be taken for the whole.
-type Report = incomplete(Incomplete) | draft(Draft) | final(Final)
+pub type Report = incomplete(Incomplete) | draft(Draft) | final(Final)
 Report is Json { tag = :member("status") }
 
-data Incomplete { missing: Missing }
-data Draft { fingerprint: Text, statement: Statement }
+pub data Incomplete { missing: Missing }
+pub data Draft { fingerprint: Text, statement: Statement }
 
 fn fingerprint_of(statement: Statement) -> Text { codec.hex(sha256.sha256(json.encode(statement))) }
 
@@ -56,7 +56,7 @@ fn show(controller: Controller, edit tx: Tx, head: Code, month: YearMonth) -> Re
   serving.yielding(() => report_on(controller, edit tx, head, month))
 }
 
-fn report_on(controller: Controller, edit tx: Tx, head: Code, month: YearMonth) -> Report {
+pub fn report_on(controller: Controller, edit tx: Tx, head: Code, month: YearMonth) -> Report {
   claim if succeeds and result is :draft(draft) { shows_books_of(draft, head, month) }
 
   // A month that's final is never worked out again.

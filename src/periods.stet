@@ -1,0 +1,63 @@
+// A group's report for a run of months, such as a quarter. It's made from the months' own reports,
+// and is never saved.
+import error
+import json { Json }
+import serving
+import time { YearMonth }
+import server/db { Tx }
+import server/http
+import server/verbs { Verbs }
+import ./access { Controller }
+import ./consolidation { Missing }
+import ./statements
+import ./terms { Code }
+
+pub fn add_routes(edit router: http.Router<access.Login>) {
+  router.query("GET /groups/:head/periods/:first/:last", show)
+}
+
+const max_months = 12
+
+type Status = incomplete | draft | final
+
+data MonthStatus { month: YearMonth, status: Status, missing: Missing? = none }
+data Report is Json { status: Status, months: List<MonthStatus> }
+
+// A year of a large group takes seconds to add up, so this gives other requests their turns.
+fn show(
+  controller: Controller,
+  edit tx: Tx,
+  head: Code,
+  first: YearMonth,
+  last: YearMonth,
+) -> Report {
+  period = months_of(first, last)
+  serving.yielding(() => report_on(controller, edit tx, head, period))
+}
+
+fn months_of(first: YearMonth, last: YearMonth) -> List<YearMonth> {
+  if not 0 <= first.months_until(last) < max_months {
+    fail error.bad_request("A period runs forward for 1 to 12 months.", code: "bad_period")
+  }
+
+  first.through(last)
+}
+
+fn report_on(controller: Controller, edit tx: Tx, head: Code, period: [YearMonth]) -> Report {
+  var months = List<MonthStatus>()
+  for month in period {
+    match take statements.report_on(controller, edit tx, head, month) {
+      :incomplete(gaps) =>
+        months.push(MonthStatus { month, status: :incomplete, missing: gaps.missing })
+      :draft(_) => months.push(MonthStatus { month, status: :draft })
+      :final(_) => months.push(MonthStatus { month, status: :final })
+    }
+  }
+
+  Report { status: status_of(months), months }
+}
+
+fn status_of(months: [MonthStatus]) -> Status {
+  if months.any(month => month.status == :incomplete) { return :incomplete }
+  if months.all(month => month.status == :final) { :final } else { :draft }
+}
