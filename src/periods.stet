@@ -9,8 +9,10 @@ import server/http
 import server/verbs { Verbs }
 import ./access { Controller }
 import ./consolidation { Missing }
+import ./postings { TooLarge }
 import ./statements
 import ./terms { Code }
+import ./totals { Month, Totals }
 
 pub fn add_routes(edit router: http.Router<access.Login>) {
   router.query("GET /groups/:head/periods/:first/:last", show)
@@ -21,7 +23,9 @@ const max_months = 12
 type Status = incomplete | draft | final
 
 data MonthStatus { month: YearMonth, status: Status, missing: Missing? = none }
-data Report is Json { status: Status, months: List<MonthStatus> }
+
+// While any month is incomplete there's no table, since a partial one could be taken for the whole.
+data Report is Json { status: Status, months: List<MonthStatus>, statement: Totals? }
 
 // A year of a large group takes seconds to add up, so this gives other requests their turns.
 fn show(
@@ -44,20 +48,38 @@ fn months_of(first: YearMonth, last: YearMonth) -> List<YearMonth> {
 }
 
 fn report_on(controller: Controller, edit tx: Tx, head: Code, period: [YearMonth]) -> Report {
-  var months = List<MonthStatus>()
+  var months = List<MonthStatus>(), complete = List<Month>()
   for month in period {
     match take statements.report_on(controller, edit tx, head, month) {
       :incomplete(gaps) =>
         months.push(MonthStatus { month, status: :incomplete, missing: gaps.missing })
-      :draft(_) => months.push(MonthStatus { month, status: :draft })
-      :final(_) => months.push(MonthStatus { month, status: :final })
+      :draft(draft) => {
+        months.push(MonthStatus { month, status: :draft })
+        complete.push(Month { month, statement: draft.statement })
+      }
+      :final(saved) => {
+        months.push(MonthStatus { month, status: :final })
+        complete.push(Month { month, statement: saved.statement })
+      }
     }
   }
 
-  Report { status: status_of(months), months }
+  status = status_of(months)
+  if status == :incomplete { return Report { status, months, statement: none } }
+  Report { status, months, statement: add_up(complete, head) }
 }
 
 fn status_of(months: [MonthStatus]) -> Status {
   if months.any(month => month.status == :incomplete) { return :incomplete }
   if months.all(month => month.status == :final) { :final } else { :draft }
+}
+
+fn add_up(months: [Month], head: Code) -> Totals {
+  totals.add_up(months, head) catch TooLarge(_) {
+    fail error.new(
+      422,
+      "The months add up to a figure that's too large for a statement. Ask for fewer months.",
+      code: "too_large",
+    )
+  }
 }

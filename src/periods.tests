@@ -1,5 +1,6 @@
 import keys
-import server/scenarios { Reply, anonymous }
+import tasks
+import server/scenarios { Reply, anonymous, kill, set_peer, start, wait }
 import ./scenes {
   add_accountant, admin, hq_figures, map, set, set_owner, test_keys, uk_figures, with_first_month,
 }
@@ -118,5 +119,182 @@ test "a month that's too large refuses the period, even between incomplete ones"
     set("/companies/uk/submissions/2027-02", uk_figures.replace("120", "999999999"))
     refusal = admin().get(quarter)
     expect refusal.status() == 422 and refusal.text_at("code") == "too_large"
+  })
+}
+
+// ## The table
+
+// Returns a row's companies, its removals and its total.
+fn figures(reply: Reply, row: Str) -> Text {
+  cells = ["companies", "removals", "total"].map(part => reply.json_at("statement.{row}.{part}"))
+  cells.join(" ").replace("[", "").replace("]", "").replace(",", " ")
+}
+
+fn expect_quarter_figures(reply: Reply) {
+  expect listed(reply, "statement.columns", "code") == ["hq", "de", "uk"]
+  expect figures(reply, "rows.0.figures") == "3000.00 100.00 750.00 -750.00 3100.00"
+  expect figures(reply, "profit") == "2250.00 100.00 300.00 0.00 2650.00"
+  expect figures(reply, "minority") == "0.00 0.00 -80.80 0.00 -80.80"
+  expect figures(reply, "owners") == "2250.00 100.00 219.20 0.00 2569.20"
+}
+
+test "a quarter adds up its months, each with its own members, rate and shares" {
+  with_quarter(() => {
+    reply = admin().get(quarter)
+    expect reply.text_at("status") == "draft" and reply.text_at("statement.currency") == "EUR"
+    expect listed(reply, "months", "status") == ["draft", "draft", "draft"]
+    expect not reply.contains("fingerprint")
+    expect_quarter_figures(reply)
+    expect reply.json_at("statement.columns.1")
+      == `{"code":"de","name":"Acme GmbH","currency":"EUR","months":[{"month":"2027-03","rate":1.0000000000,"percent_owned":"100"}]}`
+    expect reply.json_at("statement.columns.2.months")
+      == `[{"month":"2027-01","rate":1.2500000000,"percent_owned":"80"},`
+        + `{"month":"2027-02","rate":1.2000000000,"percent_owned":"80"},`
+        + `{"month":"2027-03","rate":1.3000000000,"percent_owned":"60"}]`
+
+    delete("/companies/de/submissions/2027-01")
+    expect admin().get(quarter).body == reply.body
+
+    // Reading the period has locked nothing.
+    delete("/companies/hq/submissions/2027-01")
+  })
+}
+
+test "a sale is only removed in the months when both parties were members" {
+  with_quarter(() => {
+    sale = de_figures.replace("100", `100,"counterparty":"hq"`)
+    purchase = `,{"kind":"expense","heading":"Achats","amount":100,"counterparty":"de"}]`
+    for (month, from_uk) in [("2027-01", "250"), ("2027-02", "240"), ("2027-03", "260")] {
+      set("/companies/de/submissions/{month}", sale)
+      set(
+        "/companies/hq/submissions/{month}",
+        hq_figures.replace("250", from_uk).replace("]", purchase),
+      )
+    }
+
+    reply = admin().get(quarter)
+    expect figures(reply, "rows.0.figures") == "3000.00 100.00 750.00 -850.00 3000.00"
+    expect figures(reply, "rows.1.figures") == "-1050.00 0.00 -450.00 850.00 -650.00"
+    expect reply.json_at("statement.owners.total") == "2269.20"
+  })
+}
+
+test "a company that has left keeps its column, for the months before it left" {
+  with_quarter(() => {
+    set_owner("uk", "2027-03", "hq", 40)
+    reply = admin().get(quarter)
+    expect listed(reply, "statement.columns.2.months", "month") == ["2027-01", "2027-02"]
+    expect figures(reply, "rows.1.figures") == "-750.00 0.00 -294.00 490.00 -554.00"
+    expect figures(reply, "profit") == "2250.00 100.00 196.00 0.00 2546.00"
+    expect reply.json_at("statement.owners.total") == "2506.80"
+  })
+}
+
+test "a final month counts as it was saved, and a company has its name from its last month" {
+  with_quarter(() => {
+    finalize("2027-01")
+    set("/rates/2027-01/GBP/EUR", `{"rate":2}`)
+    set("/companies/uk", `{"name":"Acme UK","currency":"GBP"}`)
+    reply = admin().get(quarter)
+    expect reply.text_at("status") == "draft"
+    expect listed(reply, "months", "status") == ["final", "draft", "draft"]
+    expect_quarter_figures(reply)
+    expect reply.text_at("statement.columns.2.name") == "Acme UK"
+
+    january = get_period("2027-01", "2027-01")
+    expect january.text_at("status") == "final"
+    expect january.text_at("statement.columns.1.name") == "Acme Ltd"
+    expect january.json_at("statement.owners.total") == "830.00"
+  })
+}
+
+test "nothing that follows changes a final period" {
+  with_quarter(() => {
+    for month in first_quarter { finalize(month) }
+    saved = admin().get(quarter)
+    expect_quarter_figures(saved)
+
+    set("/rates/2027-03/GBP/EUR", `{"rate":2}`)
+    set("/companies/uk", `{"name":"Acme UK","currency":"GBP"}`)
+    set_owner("de", "2027-01", "hq", 70)
+    set("/headings/sales", `{"name":"Turnover","kind":"expense"}`)
+    set("/headings/fees", `{"name":"Fees","kind":"income"}`)
+    map("hq", `{"Ventes":null}`)
+    kill()
+    start([])
+    expect admin().get(quarter).body == saved.body
+  })
+}
+
+test "a heading that has changed its kind has a row for each" {
+  with_quarter(() => {
+    finalize("2027-01")
+    set("/headings/costs", `{"name":"Recharges","kind":"income"}`)
+    reply = get_period("2027-01", "2027-02")
+    expect listed(reply, "statement.columns", "code") == ["hq", "uk"]
+    expect listed(reply, "statement.rows", "heading.name") == ["Recharges", "Sales", "Costs"]
+    expect figures(reply, "rows.0.figures") == "-240.00 -144.00 240.00 -144.00"
+    expect figures(reply, "rows.1.figures") == "2000.00 490.00 -490.00 2000.00"
+    expect figures(reply, "rows.2.figures") == "-250.00 -150.00 250.00 -150.00"
+    expect ["income", "expenses", "profit"].map(row => reply.json_at("statement.{row}.total"))
+      == ["1856.00", "-150.00", "1706.00"]
+  })
+}
+
+test "a deleted heading keeps its row, and names come from the last month even if they're older" {
+  with_quarter(() => {
+    finalize("2027-02")
+    set("/headings/sales", `{"name":"Turnover","kind":"income"}`)
+    set("/headings/bills", `{"name":"Bills","kind":"expense"}`)
+    set("/companies/uk", `{"name":"Acme UK","currency":"GBP"}`)
+    map("hq", `{"Achats":"bills"}`)
+    map("uk", `{"Wages":"bills"}`)
+    delete("/headings/costs")
+
+    reply = admin().get(quarter)
+    expect listed(reply, "statement.rows", "heading.name") == ["Turnover", "Bills", "Costs"]
+    expect figures(reply, "rows.2.figures") == "-240.00 0.00 -144.00 240.00 -144.00"
+
+    to_february = get_period("2027-01", "2027-02")
+    expect listed(to_february, "statement.rows", "heading.name") == ["Sales", "Bills", "Costs"]
+    expect listed(to_february, "statement.columns", "name") == ["Acme SA", "Acme Ltd"]
+  })
+}
+
+// A mapping isn't dated, so a change of one has to reach all three months or none of them.
+test "the months are read as of one moment, and a write meanwhile doesn't wait for them" {
+  with_quarter(() => {
+    set_peer("sql", :slow(200ms))
+    delay = each(2s, 3s, 4s)
+    finished = tasks.map_index(2, at => {
+      if at == 0 {
+        expect_quarter_figures(admin().get(quarter))
+      } else {
+        wait(delay)
+        map("hq", `{"Ventes":"costs"}`)
+      }
+
+      Clock.monotonic()
+    })
+
+    expect finished[1] < finished[0]
+    expect figures(admin().get(quarter), "rows.0.figures") == "0.00 100.00 750.00 -750.00 100.00"
+  })
+}
+
+test "a period is refused if it would show a figure over 10^16, though no month does" {
+  with_quarter(() => {
+    for month in first_quarter {
+      set("/rates/{month}/GBP/EUR", `{"rate":100000000}`)
+      set("/companies/uk/submissions/{month}", uk_figures.replace("120", "50000000"))
+    }
+
+    expect get_period("2027-01", "2027-02").json_at("statement.expenses.total")
+      == "-10000000000000000.00"
+    refusal = admin().get(quarter)
+    expect refusal.status() == 422 and refusal.text_at("code") == "too_large"
+
+    // An incomplete period shows no figures.
+    expect get_period("2027-01", "2027-04").text_at("status") == "incomplete"
   })
 }

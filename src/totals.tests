@@ -1,0 +1,59 @@
+import ./consolidation { Books, Company, Member }
+import ./postings { Mappings }
+import ./terms { Amount, Line }
+
+// A member in pounds. Each is worth 100 euros, so that one line can reach the limit.
+fn member(code: Code, lines: List<Line>, currency: Currency = "GBP") -> Member {
+  mappings: Mappings = Map.of_pairs([("Sold", "sales")])
+  Member { company: Company { code, name: code, currency }, share: 100, lines, mappings }
+}
+
+const limit_in_pounds: Amount = 100_000_000_000_000
+
+fn sale(amount: Amount, counterparty: Code? = none) -> Line {
+  Line { kind: :income, heading: "Sold", amount, counterparty }
+}
+
+fn month_of(members: List<Member>) -> Month {
+  var rates = Map<Currency, Rate>()
+  rates["GBP"] = 100
+  headings = [Heading { code: "sales", name: "Sales", kind: :income }]
+  :complete(statement) = consolidation.consolidate(Books {
+    currency: "EUR",
+    headings,
+    members,
+    rates,
+  }) else panic("the test's books are complete")
+
+  Month { month: YearMonth { year: 2027, month: 1 }, statement }
+}
+
+test "a figure may be 10^16 in size, and not a cent more" {
+  sign = each(1, -1)
+  largest = month_of([member("a", [sale(limit_in_pounds * sign)])])
+  expect add_up([largest], "a").profit.total == max_figure * sign
+
+  // Here only the total is too large.
+  cent = month_of([member("b", [sale(Money.units(sign))], "EUR")])
+  expect add_up([largest, cent], "a") fails TooLarge {}
+}
+
+test "a company's figure or the removals may be too large, though the total isn't" {
+  (gain, loss) = (sale(limit_in_pounds), sale(-limit_in_pounds))
+  offset = [member("a", [gain]), member("a", [gain]), member("b", [loss])]
+  expect add_up(offset.map(only => month_of([only])), "a") fails TooLarge {}
+
+  a_sells = month_of([member("a", [sale(limit_in_pounds, "b")]), member("b", [])])
+  b_sells = month_of([member("a", []), member("b", [sale(limit_in_pounds, "a")])])
+  expect add_up([a_sells, b_sells], "a") fails TooLarge {}
+}
+
+test "a sum may pass the limit on the way, and a year that would overflow is refused" {
+  gain = month_of([member("a", [sale(limit_in_pounds)])])
+  loss = month_of([member("a", [sale(-limit_in_pounds)])])
+  expect add_up(List.filled(6, gain) + List.filled(6, loss), "a").profit == Figures([0], 0)
+  expect add_up(List.filled(12, gain), "a") fails TooLarge {}
+
+  one_each = List.filled_by(12, at => month_of([member("c{at}", [sale(limit_in_pounds)])]))
+  expect add_up(one_each, "c0") fails TooLarge {}
+}
