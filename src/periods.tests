@@ -144,6 +144,7 @@ test "a quarter adds up its months, each with its own members, rate and shares" 
     expect reply.text_at("status") == "draft" and reply.text_at("statement.currency") == "EUR"
     expect listed(reply, "months", "status") == ["draft", "draft", "draft"]
     expect not reply.contains("fingerprint")
+    expect reply.json_at("statement.unmatched_trade") == "[]"
     expect_quarter_figures(reply)
     expect reply.json_at("statement.columns.1")
       == `{"code":"de","name":"Acme GmbH","currency":"EUR","months":[{"month":"2027-03","rate":1.0000000000,"percent_owned":"100"}]}`
@@ -296,5 +297,35 @@ test "a period is refused if it would show a figure over 10^16, though no month 
 
     // An incomplete period shows no figures.
     expect get_period("2027-01", "2027-04").text_at("status") == "incomplete"
+  })
+}
+
+// ## Unmatched trade
+
+fn book_purchases_late() {
+  set_purchase("2027-01", "0")
+  set_purchase("2027-02", "490")
+  set_purchase("2027-03", "250")
+}
+
+test "unmatched trade adds up the months that list it, and goes if the sums agree" {
+  with_quarter(() => {
+    book_purchases_late()
+    for month in first_quarter {
+      expect admin().get("/groups/hq/statements/{month}").int_at("statement.unmatched_trade.size")
+        == 1
+    }
+
+    to_february = get_period("2027-01", "2027-02")
+    expect to_february.json_at("statement.unmatched_trade") == "[]"
+    expect to_february.json_at("statement.owners.total") == "1666.80"
+    expect admin().get(quarter).json_at("statement.unmatched_trade")
+      == `[{"seller":"uk","buyer":"hq","sold":750.00,"bought":740.00}]`
+    expect admin().get(quarter).json_at("statement.owners.total") == "2573.20"
+
+    set_purchase("2027-01", "250")
+    set_purchase("2027-02", "240")
+    expect admin().get(quarter).json_at("statement.unmatched_trade")
+      == `[{"seller":"uk","buyer":"hq","sold":260.00,"bought":250.00}]`
   })
 }

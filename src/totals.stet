@@ -6,6 +6,7 @@ import ./consolidation { Heading, HeadingRow, Statement }
 import ./figures { Figures }
 import ./postings { TooLarge }
 import ./terms { Code, Currency, Kind, Money, Name, Rate }
+import ./trades { Trade }
 
 pub data Month { month: YearMonth, statement: Statement }
 
@@ -22,6 +23,7 @@ pub type Totals {
   pub readonly profit: Figures,
   pub readonly minority: Figures,
   pub readonly owners: Figures,
+  pub readonly unmatched_trade: List<Trade>,
 }
 
 pub Totals is Json
@@ -46,6 +48,7 @@ pub fn add_up(months: [Month], head: Code) -> Totals {
     profit: add_row(:profit, months, codes),
     minority: add_row(:minority, months, codes),
     owners: add_row(:owners, months, codes),
+    unmatched_trade: unmatched_in(months),
   }
 }
 
@@ -113,6 +116,44 @@ fn Tally.add(edit self, figures: Figures, columns: [consolidation.Column]) {
   @removals += figures.removals.units
   @total += figures.total.units
 }
+
+// ## Unmatched trade
+
+// Both sides of one seller's sales to one buyer, in cents.
+type Sides { sold: i128 = 0, bought: i128 = 0 }
+
+// An invoice that's booked a month late is listed in both months, and cancels out here.
+fn unmatched_in(months: [Month]) -> List<Trade> {
+  var differing = List<Trade>()
+  for (seller, buyer), sides in sides_by_parties(months) {
+    if sides.sold == sides.bought { continue }
+    _ = to_money(sides.sold - sides.bought)  // The CSV shows the difference too.
+    differing.push(Trade {
+      seller,
+      buyer,
+      sold: to_money(sides.sold),
+      bought: to_money(sides.bought),
+    })
+  }
+
+  differing.sort_by(trade => (trade.seller[..], trade.buyer[..]))
+  differing
+}
+
+fn sides_by_parties(months: [Month]) -> Map<(Code, Code), Sides> {
+  var sums = Map<(Code, Code), Sides>()
+  for month in months {
+    for trade in month.statement.unmatched_trade {
+      edit sides = sums.get_or_insert((trade.seller, trade.buyer), Sides {})
+      sides.sold += trade.sold.units
+      sides.bought += trade.bought.units
+    }
+  }
+
+  sums
+}
+
+// ## The limit on a figure
 
 const max_figure: Money = 10_000_000_000_000_000
 

@@ -57,3 +57,28 @@ test "a sum may pass the limit on the way, and a year that would overflow is ref
   one_each = List.filled_by(12, at => month_of([member("c{at}", [sale(limit_in_pounds)])]))
   expect add_up(one_each, "c0") fails TooLarge {}
 }
+
+// In this month, a sells to b or c, who reports nothing.
+fn unanswered(amount: Amount, buyer: Code) -> Month {
+  month_of([member("a", [sale(amount, buyer)]), member("b", []), member("c", [])])
+}
+
+// In this one, b buys from a, who reports nothing.
+fn unbilled(amount: Amount) -> Month {
+  month_of([member("a", []), member("b", [Line { ..sale(amount, "a"), kind: :expense }])])
+}
+
+test "unmatched trade or its difference may be too large, though the table isn't" {
+  (to_b, refund_to_c) = (unanswered(limit_in_pounds, "b"), unanswered(-limit_in_pounds, "c"))
+  expect add_up([refund_to_c, to_b], "a").unmatched_trade.map(trade => trade.buyer) == ["b", "c"]
+  expect add_up([refund_to_c, to_b, to_b], "a") fails TooLarge {}
+  expect add_up([refund_to_c, to_b, unbilled(-1)], "a") fails TooLarge {}
+}
+
+test "sums that agree aren't shown, so they can be over the limit" {
+  outside = [member("a", [sale(-limit_in_pounds)]), member("b", [sale(limit_in_pounds)])]
+  months = List.filled(2, unanswered(limit_in_pounds, "b"))
+    + List.filled(2, unbilled(limit_in_pounds))
+    + outside.map(only => month_of([only]))
+  expect add_up(months, "a").unmatched_trade.is_empty()
+}
