@@ -6,16 +6,19 @@ import serving
 import time { YearMonth }
 import server/db { Tx }
 import server/http
+import server/sheets
 import server/verbs { Verbs }
 import ./access { Controller }
 import ./consolidation { Missing }
 import ./postings { TooLarge }
+import ./spreadsheet
 import ./statements
 import ./terms { Code }
 import ./totals { Month, Totals }
 
 pub fn add_routes(edit router: http.Router<access.Login>) {
   router.query("GET /groups/:head/periods/:first/:last", show)
+  router.query("GET /groups/:head/periods/:first/:last/csv", download)
 }
 
 const max_months = 12
@@ -37,6 +40,20 @@ fn show(
 ) -> Report {
   period = months_of(first, last)
   serving.yielding(() => report_on(controller, edit tx, head, period))
+}
+
+fn download(
+  controller: Controller,
+  edit tx: Tx,
+  head: Code,
+  first: YearMonth,
+  last: YearMonth,
+) -> http.Response {
+  report = show(controller, edit tx, head, first, last)
+  statement = report.statement else return http.json(409, json.encode(report))
+  status = if report.status == :final { "Final" } else { "Draft" }
+  sheet = serving.yielding(() => spreadsheet.of_period(statement, "{status} for {first} to {last}"))
+  sheets.download("{head}-{first}-to-{last}.csv", sheet)
 }
 
 fn months_of(first: YearMonth, last: YearMonth) -> List<YearMonth> {

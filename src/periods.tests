@@ -1,3 +1,4 @@
+import csv
 import keys
 import tasks
 import server/scenarios { Reply, anonymous, kill, set_peer, start, wait }
@@ -105,10 +106,13 @@ test "a period has 1 to 12 months, and may cross a year's end" {
 
 test "only a controller sees a period, and its head and months have to exist" {
   with_quarter(() => {
-    expect add_accountant("ann", ["hq"]).get(quarter).status() == 403
-    expect anonymous().get(quarter).status() == 401
-    expect get_period("2027-01", "2027-13").status() == 404
-    expect admin().get("/groups/nobody/periods/2027-01/2027-03").status() == 404
+    ann = add_accountant("ann", ["hq"])
+    for format in ["", "/csv"] {
+      expect ann.get(quarter + format).status() == 403
+      expect anonymous().get(quarter + format).status() == 401
+      expect admin().get("/groups/hq/periods/2027-01/2027-13{format}").status() == 404
+      expect admin().get("/groups/nobody/periods/2027-01/2027-03{format}").status() == 404
+    }
   })
 }
 
@@ -327,5 +331,59 @@ test "unmatched trade adds up the months that list it, and goes if the sums agre
     set_purchase("2027-02", "240")
     expect admin().get(quarter).json_at("statement.unmatched_trade")
       == `[{"seller":"uk","buyer":"hq","sold":260.00,"bought":250.00}]`
+  })
+}
+
+// ## The CSV
+
+fn downloaded() -> List<List<Text>> { csv.rows(admin().get("{quarter}/csv").body, ',') }
+
+test "a period's CSV is laid out as a month's is" {
+  with_quarter(() => {
+    expect downloaded().map(row => row.join(",")) == [
+      "Draft for 2027-01 to 2027-03 in EUR,Acme SA,Acme GmbH,Acme Ltd,Removals,Total",
+      "Sales,3000.00,100.00,750.00,-750.00,3100.00",
+      "Total income,3000.00,100.00,750.00,-750.00,3100.00",
+      "Costs,-750.00,0.00,-450.00,750.00,-450.00",
+      "Total expenses,-750.00,0.00,-450.00,750.00,-450.00",
+      "Profit,2250.00,100.00,300.00,0.00,2650.00",
+      "Less minority owners,0.00,0.00,-80.80,0.00,-80.80",
+      "Profit for the group's owners,2250.00,100.00,219.20,0.00,2569.20",
+    ]
+    expect admin()
+      .get("{quarter}/csv")
+      .header("content-disposition")
+      .contains(`"hq-2027-01-to-2027-03.csv"`)
+
+    for month in first_quarter { finalize(month) }
+    expect downloaded()[0][0] == "Final for 2027-01 to 2027-03 in EUR"
+  })
+}
+
+test "a period's CSV lists its unmatched trade, and no name in it is a formula" {
+  with_quarter(() => {
+    book_purchases_late()
+    expect downloaded()[8..] == [
+      ["", "", "", "", "", ""],
+      ["Unmatched trade: seller", "Buyer", "Sold", "Bought", "Difference", ""],
+      ["Acme Ltd", "Acme SA", "750.00", "740.00", "10.00", ""],
+    ]
+
+    set("/companies/uk", `{"name":"=1+1","currency":"GBP"}`)
+    set("/companies/hq", `{"name":"@Acme","currency":"EUR"}`)
+    set("/headings/sales", `{"name":"+A1","kind":"income"}`)
+    rows = downloaded()
+    expect rows[0][1..4] == ["'@Acme", "Acme GmbH", "'=1+1"] and rows[1][0] == "'+A1"
+    expect rows[10][..2] == ["'=1+1", "'@Acme"]
+  })
+}
+
+test "there's no CSV of an incomplete period or a reversed one" {
+  with_quarter(() => {
+    delete("/companies/uk/submissions/2027-02")
+    delete("/rates/2027-03/GBP/EUR")
+    refusal = admin().get("{quarter}/csv")
+    expect refusal.status() == 409 and refusal.body == admin().get(quarter).body
+    expect admin().get("/groups/hq/periods/2027-03/2027-01/csv").text_at("code") == "bad_period"
   })
 }

@@ -1,11 +1,24 @@
 // A statement's table and unmatched trade as CSV, for people to open.
 import csv
-import ./consolidation { Statement }
+import ./consolidation { HeadingRow, Statement }
 import ./figures { Figures }
-import ./terms { Code, Kind, Name }
+import ./terms { Code, Currency, Kind, Name }
+import ./totals { Totals }
 import ./trades { Trade }
 
-// The title goes in the top left cell.
+// What the CSV shows of a month's statement or a period's. `names` is in the order of the columns.
+type Contents {
+  currency: Currency,
+  names: Map<Code, Name>,
+  rows: [HeadingRow],
+  income: read Figures,
+  expenses: read Figures,
+  profit: read Figures,
+  minority: read Figures,
+  owners: read Figures,
+  unmatched_trade: [Trade],
+}
+
 pub fn of(statement: Statement, title: Str) -> csv.Writer {
   // Each entry of the unmatched trade is written once, in order, and no other is.
   claim write_trade.calls.size == statement.unmatched_trade.size
@@ -13,26 +26,60 @@ pub fn of(statement: Statement, title: Str) -> csv.Writer {
     statement.unmatched_trade.get(write_trade.calls.size) == some(trade)
   }
 
+  write(title, Contents {
+    currency: statement.currency,
+    names: Map.of(statement.columns, column => (column.code, column.name)),
+    rows: statement.rows,
+    income: statement.income,
+    expenses: statement.expenses,
+    profit: statement.profit,
+    minority: statement.minority,
+    owners: statement.owners,
+    unmatched_trade: statement.unmatched_trade,
+  })
+}
+
+pub fn of_period(statement: Totals, title: Str) -> csv.Writer {
+  claim write_trade.calls.size == statement.unmatched_trade.size
+  claim before write_trade(_, trade, _, _) {
+    statement.unmatched_trade.get(write_trade.calls.size) == some(trade)
+  }
+
+  write(title, Contents {
+    currency: statement.currency,
+    names: Map.of(statement.columns, column => (column.code, column.name)),
+    rows: statement.rows,
+    income: statement.income,
+    expenses: statement.expenses,
+    profit: statement.profit,
+    minority: statement.minority,
+    owners: statement.owners,
+    unmatched_trade: statement.unmatched_trade,
+  })
+}
+
+// The title goes in the top left cell.
+fn write(title: Str, contents: Contents) -> csv.Writer {
   var sheet = csv.Writer.for_people(',', [:words])
-  sheet.write_cell("{title} in {statement.currency}")
-  for column in statement.columns { sheet.write_cell(column.name) }
+  sheet.write_cell("{title} in {contents.currency}")
+  for _, name in contents.names { sheet.write_cell(name) }
   sheet.write_cell("Removals")
   sheet.write_cell("Total")
   sheet.end_row()
 
-  write_headings(edit sheet, statement, :income)
-  write_row(edit sheet, "Total income", statement.income)
-  write_headings(edit sheet, statement, :expense)
-  write_row(edit sheet, "Total expenses", statement.expenses)
-  write_row(edit sheet, "Profit", statement.profit)
-  write_row(edit sheet, "Less minority owners", statement.minority)
-  write_row(edit sheet, "Profit for the group's owners", statement.owners)
-  if not statement.unmatched_trade.is_empty() { write_unmatched(edit sheet, statement) }
+  write_headings(edit sheet, contents, :income)
+  write_row(edit sheet, "Total income", contents.income)
+  write_headings(edit sheet, contents, :expense)
+  write_row(edit sheet, "Total expenses", contents.expenses)
+  write_row(edit sheet, "Profit", contents.profit)
+  write_row(edit sheet, "Less minority owners", contents.minority)
+  write_row(edit sheet, "Profit for the group's owners", contents.owners)
+  if not contents.unmatched_trade.is_empty() { write_unmatched(edit sheet, contents) }
   sheet
 }
 
-fn write_headings(edit sheet: csv.Writer, statement: Statement, kind: Kind) {
-  for row in statement.rows {
+fn write_headings(edit sheet: csv.Writer, contents: Contents, kind: Kind) {
+  for row in contents.rows {
     if row.heading.kind == kind { write_row(edit sheet, row.heading.name, row.figures) }
   }
 }
@@ -45,8 +92,8 @@ fn write_row(edit sheet: csv.Writer, label: Str, figures: Figures) {
   sheet.end_row()
 }
 
-fn write_unmatched(edit sheet: csv.Writer, statement: Statement) {
-  width = statement.columns.size + 3  // with the labels, the removals and the total
+fn write_unmatched(edit sheet: csv.Writer, contents: Contents) {
+  width = contents.names.size + 3  // with the labels, the removals and the total
   write_padded(edit sheet, [], width)
   write_padded(
     edit sheet,
@@ -54,8 +101,7 @@ fn write_unmatched(edit sheet: csv.Writer, statement: Statement) {
     width,
   )
 
-  names = Map.of(statement.columns, column => (column.code, column.name))
-  for trade in statement.unmatched_trade { write_trade(edit sheet, trade, names, width) }
+  for trade in contents.unmatched_trade { write_trade(edit sheet, trade, contents.names, width) }
 }
 
 fn write_trade(edit sheet: csv.Writer, trade: Trade, names: Map<Code, Name>, width: Int) {
