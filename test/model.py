@@ -1,8 +1,9 @@
 #!/usr/bin/env python3
-"""Compares the built server's statements, for random groups, with a model in exact fractions."""
+"""Compares the built server's statements and periods, for random groups, with a model in exact fractions."""
 import csv
 import random
 import sys
+from collections import Counter
 from decimal import Decimal
 from fractions import Fraction
 
@@ -105,7 +106,7 @@ def random_lines(company):
             for kind, heading, other in dict.fromkeys(keys)]
 
 
-def check_month(month):
+def fill_month(month):
     stakes, mappings, lines, rates = {}, {}, {}, {}
     for company, currency in COMPANIES.items():
         percents = rng.choice([["100"], ["75"], ["50"], ["66.67"], ["30", "30"], ["55", "12.5"], []])
@@ -120,7 +121,11 @@ def check_month(month):
     for pair in [(a, b) for a in currencies for b in currencies if a != b]:
         rates[pair] = rng.choice([Decimal("0.5"), Decimal(rng.randrange(1, 10**12)) / 10**10])
         call("PUT", f"/rates/{month}/{pair[0]}/{pair[1]}", dict(rate=rates[pair]))
+    return stakes, rates, mappings, lines
 
+
+def check_month(month):
+    stakes, rates, mappings, lines = fill_month(month)
     finals = {}
     for head in COMPANIES:
         path = f"/groups/{head}/statements/{month}"
@@ -130,6 +135,71 @@ def check_month(month):
         check_unmatched(path, unmatched)
         assert table_of(finals[path]["statement"]) == expected, (path, finals[path], expected)
     return finals
+
+
+def cells_of(statement):
+    """Each figure of the table, by its row and its column."""
+    rows = [((row["heading"]["code"], row["heading"]["kind"]), row["figures"]) for row in statement["rows"]]
+    rows += [(name, statement[name]) for name in ["income", "expenses", "profit", "minority", "owners"]]
+    columns = [column["code"] for column in statement["columns"]] + ["Removals", "Total"]
+    return Counter({(name, column): Fraction(cell) for name, row in rows for column, cell
+                    in zip(columns, row["companies"] + [row["removals"], row["total"]], strict=True)})
+
+
+def check_period(head, months):
+    """A period has to be what its months' own reports add up to."""
+    reports = {month: call("GET", f"/groups/{head}/statements/{month}", status=200) for month in months}
+    statements = {month: report["statement"] for month, report in reports.items()}
+    period = call("GET", f"/groups/{head}/periods/{months[0]}/{months[-1]}", status=200)
+    found = period["statement"]
+    assert period["months"] == [dict(month=month, status=reports[month]["status"]) for month in months]
+    assert period["status"] == ("final" if all(r["status"] == "final" for r in reports.values()) else "draft")
+
+    members = [(month, column) for month in months for column in statements[month]["columns"]]
+    columns = []
+    for code in [head] + sorted({column["code"] for _, column in members} - {head}):
+        own = [(month, column) for month, column in members if column["code"] == code]
+        terms = [dict(month=month, rate=c["rate"], percent_owned=c["percent_owned"]) for month, c in own]
+        columns.append(dict(code=code, name=own[-1][1]["name"], currency=COMPANIES[code], months=terms))
+    assert (found["currency"], found["columns"]) == (COMPANIES[head], columns), (head, months)
+
+    shown = [row["heading"] for month in months for row in statements[month]["rows"]]
+    headings = [[h for h in shown if (h["code"], h["kind"]) == (code, kind)][-1]
+                for kind in ["income", "expense"]
+                for code in sorted({h["code"] for h in shown if h["kind"] == kind})]
+    assert [row["heading"] for row in found["rows"]] == headings, (head, months)
+
+    cells, sums = cells_of(found), Counter()
+    for statement in statements.values():
+        sums.update(cells_of(statement))
+    assert cells == sums, (head, months)
+    for column in {column for _, column in cells}:
+        assert sum(cells[(h["code"], h["kind"]), column] for h in headings) == cells["profit", column]
+
+    trades = [trade for month in months for trade in statements[month]["unmatched_trade"]]
+    unmatched = []
+    for seller, buyer in sorted({(t["seller"], t["buyer"]) for t in trades}):
+        own = [t for t in trades if (t["seller"], t["buyer"]) == (seller, buyer)]
+        sold, bought = sum(t["sold"] for t in own), sum(t["bought"] for t in own)
+        if sold != bought:
+            unmatched.append(dict(seller=seller, buyer=buyer, sold=sold, bought=bought))
+    assert found["unmatched_trade"] == unmatched, (head, months)
+
+
+def check_periods(months):
+    """Names and headings change each month, so the final months differ from each other and the drafts."""
+    for month in months:
+        company, heading = rng.choice(list(COMPANIES)), rng.choice(list(HEADINGS))
+        call("PUT", f"/companies/{company}", dict(name=f"{company} in {month}", currency=COMPANIES[company]))
+        for code in [heading, f"only-{month}"]:
+            call("PUT", f"/headings/{code}", dict(name=f"{code} in {month}", kind=rng.choice(["income", "expense"])))
+        fill_month(month)
+        for head in rng.sample(list(COMPANIES), 3):
+            call("POST", f"/groups/{head}/statements/{month}/finalize", status=201)
+        call("DELETE", f"/headings/only-{month}")
+    for head in COMPANIES:
+        for first in range(len(months)):
+            check_period(head, months[first:first + rng.randint(1, 12)])
 
 
 with server():
@@ -142,3 +212,4 @@ with server():
         finals.update(check_month(f"{2020 + at // 12}-{at % 12 + 1:02}"))
     for path, final in finals.items():
         assert call("GET", path, status=200) == final, path
+    check_periods([f"{2024 + at // 12}-{at % 12 + 1:02}" for at in range(24)])
