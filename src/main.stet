@@ -55,6 +55,11 @@ fn add_routes(edit router: http.Router<access.Login>) {
   router.with(http.Options { cpu: statement_time, memory: 2 << 30, time_limit: 3m }, group => {
     stakes.add_routes(edit group)
     statements.add_routes(edit group)
+  })
+
+  // A period works out its months in turn, and keeps each one's statement. slow/largest_year.sh
+  // tries a year of the largest group.
+  router.with(http.Options { cpu: statement_time, memory: 3 << 30, time_limit: 10m }, group => {
     periods.add_routes(edit group)
   })
 

@@ -5,13 +5,20 @@ import json
 import os
 import subprocess
 import time
+from concurrent import futures
 from decimal import Decimal
 
 TOKEN = "the-admin-token-for-scripts"
 PORT = int(os.environ["PORT"])
 
 
+class Encoded(str):
+    """JSON that's already written, for a large body that's sent many times."""
+
+
 def encode(value):
+    if isinstance(value, Encoded):
+        return value
     if isinstance(value, dict):
         return "{" + ",".join(f"{json.dumps(k)}:{encode(v)}" for k, v in value.items()) + "}"
     if isinstance(value, list):
@@ -29,6 +36,19 @@ def call(method, path, body=None, status=204):
     assert reply.status == status, (method, path, reply.status, text[:300])
     is_json = "json" in reply.getheader("content-type", "")
     return json.loads(text, parse_float=Decimal) if is_json else text
+
+
+def timed(method, path, status):
+    """The server has to stay healthy meanwhile, which it isn't if a core is held for a second."""
+    began = time.monotonic()
+    with futures.ThreadPoolExecutor(50) as pool:
+        reply, probes = pool.submit(call, method, path, status=status), []
+        while futures.wait([reply], timeout=0.05).not_done:
+            probes.append(pool.submit(call, "GET", "/healthz", status=200))
+    for probe in probes:
+        probe.result()
+    print(f"{method} …{path[-24:]}: {time.monotonic() - began:.1f} s")
+    return reply.result()
 
 
 @contextlib.contextmanager

@@ -11,7 +11,7 @@ from concurrent import futures
 from decimal import Decimal
 
 sys.dont_write_bytecode = True
-from client import call, server
+from client import call, server, timed
 
 FULL = int(os.environ.get("FULL", 10))
 CODES = [f"{at:040}" for at in reversed(range(500))]  # owners sort last, which is the slowest order
@@ -35,19 +35,6 @@ def add_company(at, code):
         too_many = lines + [dict(lines[0], kind="expense")]
         call("PUT", f"/companies/{code}/submissions/2027-01", dict(currency="EUR", lines=too_many), 400)
     return mappings
-
-
-def timed(method, path, status):
-    """The server has to stay healthy meanwhile, which it isn't if a core is held for a second."""
-    began = time.monotonic()
-    with futures.ThreadPoolExecutor(50) as pool:
-        reply, probes = pool.submit(call, method, path, status=status), []
-        while futures.wait([reply], timeout=0.05).not_done:
-            probes.append(pool.submit(call, "GET", "/healthz", status=200))
-    for probe in probes:
-        probe.result()
-    print(f"{method} …{path[-24:]}: {time.monotonic() - began:.1f} s")
-    return reply.result()
 
 
 def slowed(process, method, path, status):
