@@ -43,6 +43,15 @@ A parent owns 80% of a British company, which sells to it.
 | Less minority owners | 0.00 | -20.00 | 0.00 | -20.00 |
 | Profit for the group's owners | 750.00 | 80.00 | 0.00 | 830.00 |
 
+## A quarter, or the year to date
+
+Once February and March have their rates and submissions too, this is the first quarter:
+
+    api GET /groups/hq/periods/2027-01/2027-03
+    api GET /groups/hq/periods/2027-01/2027-03/csv
+
+Each figure is the sum of that figure in the months, so each month keeps its own rate, shares, mappings and members.
+
 ## Routes
 
 Each needs a bearer token, apart from `GET /healthz`. A controller may call them all. An accountant may list companies, headings and rates, and call those marked * for their own companies. A refusal is `{"error": …}`, often with a `code` and a `field`.
@@ -61,6 +70,8 @@ Each needs a bearer token, apart from `GET /healthz`. A controller may call them
 | `GET /groups/:head/statements/:month` | The report on the group that any company heads, in that company's currency |
 | `GET /groups/:head/statements/:month/csv` | Its table and any unmatched trade, or 409 if it's incomplete |
 | `POST /groups/:head/statements/:month/finalize` | The final report, with 201, or 200 for a repeat. It's 409 if it's incomplete, or if you pass a draft's `?fingerprint=` and the statement has changed since. Any other name in the query, or a body other than `{}`, gets 400 |
+| `GET /groups/:head/periods/:first/:last` | The report on 1 to 12 months, both ends included. A longer or reversed period is 400 `bad_period`. It's 422 `too_large` if any month is, or if it would show a figure over 10^16 in size |
+| `GET /groups/:head/periods/:first/:last/csv` | Its table and any unmatched trade, or 409 if it's incomplete |
 
 A report's `status` is `incomplete`, `draft` or `final`. An incomplete one has `missing`, which lists `submissions`, `rates` and `mappings`. The others have a `statement`, with:
 - `currency`, and `columns`, which has each member with its `rate` and `percent_owned`.
@@ -72,6 +83,8 @@ If there's unmatched trade, the CSV lists it below the table, after an empty row
 | Unmatched trade: seller | Buyer | Sold | Bought | Difference |
 |-|-|-:|-:|-:|
 | Acme Ltd | Acme SA | 250.00 | 240.00 | 10.00 |
+
+A period's report has `months`, which lists each `{month, status}`, with `missing` if that month is incomplete. Its own `status` is `incomplete` if any month's is, and then it has no `statement`. Otherwise it's `final` if every month is, or else `draft`. It has no fingerprint, and isn't finalized itself. Its statement has a month's shape, but each column is `{code, name, currency, months}`, with a `{month, rate, percent_owned}` for each month as a member.
 
 ## Before you rely on it
 
@@ -131,6 +144,9 @@ The proofs start from what the database's queries return, and end at the stateme
 - That a withdrawal deletes just that submission and its lines, which are then missing, and that it never succeeds along with a finalization that it races.
 - The text of the JSON and the CSV, and that both show the same unmatched trade.
 - That a draft's fingerprint changes with its statement, and that a misspelled or misplaced one is refused.
+- A period's figures, columns, rows, statuses and limits.
 - Who may do what, even if their access ends while they send a request, and that no reply to an accountant gives away another company's submission.
 
 The tests include races, crashes, writes that go straight to the database, generated requests, and a model in exact fractions that's compared with the running server. The largest group that the quotas allow has a million lines. Its statement took about 10 s, in slow/largest.sh, and each request for it that's running needs about 1.5 GB. Finalizing it holds one core for about a second, in which `/healthz` may give 503. If all 500 of its members disagree with each other, its CSV is up to 590 MB, and takes 5 s more.
+
+A period works out each month that isn't final, one after another, while other requests are still answered. A year of 50 companies with 2,000 lines a month took 4 to 8 s, in test/year.py. A year of the largest group, with no month final and all of its members disagreeing, took 80 to 90 s and about 2 GB, in slow/largest_year.sh. A period is stopped after 10 minutes, with 504 or 503, or at 3 GB, with 507.
