@@ -38,6 +38,12 @@ fn show(
   first: YearMonth,
   last: YearMonth,
 ) -> Report {
+  claim if succeeds {
+    any report_on(_, _, of_head, _) returned report {
+      of_head == head and identical(report, result)
+    }
+  }
+
   period = months_of(first, last)
   serving.yielding(() => report_on(controller, edit tx, head, period))
 }
@@ -65,8 +71,31 @@ fn months_of(first: YearMonth, last: YearMonth) -> List<YearMonth> {
 }
 
 fn report_on(controller: Controller, edit tx: Tx, head: Code, period: [YearMonth]) -> Report {
+  claim before statements.report_on(_, _, of_head, month) { of_head == head and period.has(month) }
+
+  // There's no table while any month is incomplete, and a final period has only saved months.
+  claim if succeeds { (result.statement is none) == (result.status == :incomplete) }
+  claim if succeeds {
+    every statements.report_on(_, _, _, _) returned report {
+      (report is not :incomplete(_) or result.status == :incomplete)
+        and (report is :final(_) or result.status != :final)
+    }
+  }
+
+  // The table adds up a statement for each of the period's months.
+  claim if succeeds and result.statement is some(statement) {
+    any add_up(added, _) returned _ {
+      added.size == period.size
+        and every at, month in period { added[at].month == month }
+        and totals.shows(statement, added)
+    }
+  }
+
   var months = List<MonthStatus>(), complete = List<Month>()
-  for month in period {
+  for done, month in period {
+    invariant months.any(seen => seen.status == :incomplete)
+      or (complete.size == done and every at, added in complete { added.month == period[at] })
+
     match take statements.report_on(controller, edit tx, head, month) {
       :incomplete(gaps) =>
         months.push(MonthStatus { month, status: :incomplete, missing: gaps.missing })

@@ -33,30 +33,44 @@ pub fn add_up(months: [Month], head: Code) -> Totals {
 
   // The head has submitted each of the months, so its currency can't have changed between them.
   require every month in months { month.statement.currency == months[0].statement.currency }
+  claim if succeeds { shows(result, months) }
+  claim if succeeds { is_within_limit(result) }
+  claim if fails { has_large_figure(months) or has_large_trade(months) }
 
   columns = columns_of(months, head)
-  codes = columns.map(column => column.code)
   Totals {
     currency: months[0].statement.currency,
     columns,
     rows: headings_of(months).map(heading => HeadingRow {
       heading,
-      figures: add_row(:heading(heading.code, heading.kind), months, codes),
+      figures: add_row(:heading(heading.code, heading.kind), months, columns),
     }),
-    income: add_row(:income, months, codes),
-    expenses: add_row(:expenses, months, codes),
-    profit: add_row(:profit, months, codes),
-    minority: add_row(:minority, months, codes),
-    owners: add_row(:owners, months, codes),
+    income: add_row(:income, months, columns),
+    expenses: add_row(:expenses, months, columns),
+    profit: add_row(:profit, months, columns),
+    minority: add_row(:minority, months, columns),
+    owners: add_row(:owners, months, columns),
     unmatched_trade: unmatched_in(months),
   }
 }
 
 // The head comes first, and the others follow by their codes. Each has its latest name.
 fn columns_of(months: [Month], head: Code) -> List<Column> {
+  claim has_each_member(result, months)
+
   var columns = Map<Code, Column>()
-  for month in months {
-    for member in month.statement.columns {
+  for done, month in months {
+    invariant every code, column in columns { column.code == code }
+    invariant every code: Code { columns.has(code) == was_member(code, months[..done]) }
+
+    for at, member in month.statement.columns {
+      invariant every code, column in columns { column.code == code }
+      invariant every code: Code {
+        columns.has(code)
+          == (was_member(code, months[..done])
+            or any seen in month.statement.columns[..at] { seen.code == code })
+      }
+
       consolidation.Column { code, name, currency, rate, percent_owned } = member
       edit column = columns.get_or_insert(code, Column { code, name, currency, months: [] })
       column.name = name
@@ -64,17 +78,38 @@ fn columns_of(months: [Month], head: Code) -> List<Column> {
     }
   }
 
-  columns.values().sorted_by(column => (column.code != head, column.code[..]))
+  prove columns.values().all_distinct(column => column.code)
+  ordered = columns.values().sorted_by(column => (column.code != head, column.code[..]))
+  prove every _, column in columns { ordered.has(column) }
+  ordered
 }
 
 // Income comes first, and each kind is in order of code. Each heading has its latest name.
 fn headings_of(months: [Month]) -> List<Heading> {
+  claim has_each_heading(result, months)
+
   var headings = Map<(Code, Kind), Heading>()
-  for month in months {
-    for row in month.statement.rows { headings[(row.heading.code, row.heading.kind)] = row.heading }
+  for done, month in months {
+    invariant every key, heading in headings { (heading.code, heading.kind) == key }
+    invariant every key: (Code, Kind) { headings.has(key) == was_shown(key, months[..done]) }
+
+    for at, row in month.statement.rows {
+      invariant every key, heading in headings { (heading.code, heading.kind) == key }
+      invariant every key: (Code, Kind) {
+        headings.has(key)
+          == (was_shown(key, months[..done]) or any seen in month.statement.rows[..at] {
+            (seen.heading.code, seen.heading.kind) == key
+          })
+      }
+
+      headings[(row.heading.code, row.heading.kind)] = row.heading
+    }
   }
 
-  headings.values().sorted_by(heading => (heading.kind == :expense, heading.code[..]))
+  prove headings.values().all_distinct(heading => (heading.code, heading.kind))
+  ordered = headings.values().sorted_by(heading => (heading.kind == :expense, heading.code[..]))
+  prove every _, heading in headings { ordered.has(heading) }
+  ordered
 }
 
 // ## Adding up a row
@@ -82,9 +117,24 @@ fn headings_of(months: [Month]) -> List<Heading> {
 // Names the same row in every month's table, wherever it stands there.
 type Row = heading(Code, Kind) | income | expenses | profit | minority | owners
 
-fn add_row(row: Row, months: [Month], codes: [Code]) -> Figures {
-  var tally = Tally { companies: Map.of(codes, code => (code, i128(0))) }
-  for month in months { tally.add_month(row, month.statement) }
+fn add_row(row: Row, months: [Month], columns: [Column]) -> Figures {
+  proved require columns.all_distinct(column => column.code)
+  claim if succeeds { is_sum(result, row, columns, months) and fits(result) }
+  claim if fails {
+    any place: Place { is_large(summed(row, place, months)) }
+  }
+
+  var tally = Tally { companies: Map.of(columns, column => (column.code, i128(0))) }
+  for at, month in months {
+    invariant tally.companies.keys() == columns.map(column => column.code)
+    invariant every place: Place { tally.cents_at(place) == summed(row, place, months[..at]) }
+
+    tally.add_month(row, month.statement)
+  }
+
+  prove every at, column in columns {
+    tally.companies.values()[at] == summed(row, :company(column.code), months)
+  }
 
   // Figures works out the total again, but doesn't know the limit.
   _ = to_money(tally.total)
@@ -93,10 +143,31 @@ fn add_row(row: Row, months: [Month], codes: [Code]) -> Figures {
 
 // A row's running sums, in cents. Twelve months can come to more than Money holds.
 type Tally { companies: Map<Code, i128>, removals: i128 = 0, total: i128 = 0 }
+  claim @total == @companies.values().sum() + @removals
+
+spec fn Tally.cents_at(self, place: Place) -> Int {
+  match place {
+    :company(code) => @companies.get(code) else 0
+    :removals => @removals
+    :total => @total
+  }
+}
 
 fn Tally.add_month(edit self, row: Row, statement: Statement) {
+  claim @companies.keys() == (old @companies).keys()
+  claim every place: Place {
+    @cents_at(place) == (old self).cents_at(place) + figure_in(statement, row, place)
+  }
+
   match row {
-    :heading(code, kind) => for shown in statement.rows {
+    :heading(code, kind) => for at, shown in statement.rows {
+      invariant @companies.keys() == (old @companies).keys()
+      invariant every place: Place {
+        @cents_at(place)
+          == (old self).cents_at(place)
+            + under_heading(code, kind, statement.rows[..at], statement.columns, place)
+      }
+
       if shown.heading.code == code and shown.heading.kind == kind {
         @add(shown.figures, statement.columns)
       }
@@ -111,8 +182,24 @@ fn Tally.add_month(edit self, row: Row, statement: Statement) {
 
 fn Tally.add(edit self, figures: Figures, columns: [consolidation.Column]) {
   require figures.companies.size == columns.size
+  claim @companies.keys() == (old @companies).keys()
+  claim every place: Place {
+    @cents_at(place) == (old self).cents_at(place) + cents_at(figures, columns, place)
+  }
 
-  for at, cell in figures.companies { @companies[columns[at].code] += cell.units }
+  for at, cell in figures.companies {
+    invariant @companies.keys() == (old @companies).keys()
+    invariant @companies.values().sum()
+      == (old @companies).values().sum() + figures.companies[..at].sum(done => done.units)
+    invariant every code: Code {
+      (@companies.get(code) else 0)
+        == ((old @companies).get(code) else 0)
+          + company_cents(figures.companies[..at], columns, code)
+    }
+
+    @companies[columns[at].code] += cell.units
+  }
+
   @removals += figures.removals.units
   @total += figures.total.units
 }
@@ -124,8 +211,26 @@ type Sides { sold: i128 = 0, bought: i128 = 0 }
 
 // An invoice that's booked a month late is listed in both months, and cancels out here.
 fn unmatched_in(months: [Month]) -> List<Trade> {
+  claim if succeeds {
+    lists_disagreements(result, months)
+      and every trade in result { not is_large_trade(trade.sold.units, trade.bought.units) }
+  }
+
+  claim if fails { has_large_trade(months) }
+
   var differing = List<Trade>()
-  for (seller, buyer), sides in sides_by_parties(months) {
+  sums = sides_by_parties(months)
+  for (seller, buyer), sides in sums {
+    invariant every trade in differing {
+      is_disagreement(trade, months) and not is_large_trade(trade.sold.units, trade.bought.units)
+    }
+
+    invariant every parties, both in sums {
+      _rest.has(parties)
+        or both.sold == both.bought
+        or any trade in differing { (trade.seller, trade.buyer) == parties }
+    }
+
     if sides.sold == sides.bought { continue }
     _ = to_money(sides.sold - sides.bought)  // The CSV shows the difference too.
     differing.push(Trade {
@@ -136,11 +241,20 @@ fn unmatched_in(months: [Month]) -> List<Trade> {
     })
   }
 
+  spec unsorted = differing
   differing.sort_by(trade => (trade.seller[..], trade.buyer[..]))
+  prove every trade in unsorted { differing.has(trade) }
+  prove every trade in differing { unsorted.has(trade) }
   differing
 }
 
 fn sides_by_parties(months: [Month]) -> Map<(Code, Code), Sides> {
+  claim every parties: (Code, Code) {
+    sides = result.get(parties) else Sides {}
+    sides.sold == summed_side(:income, parties, months)
+      and sides.bought == summed_side(:expense, parties, months)
+  }
+
   var sums = Map<(Code, Code), Sides>()
   for month in months {
     for trade in month.statement.unmatched_trade {
@@ -158,6 +272,174 @@ fn sides_by_parties(months: [Month]) -> Map<(Code, Code), Sides> {
 const max_figure: Money = 10_000_000_000_000_000
 
 fn to_money(cents: i128) -> Money {
+  claim fails == is_large(cents)
+  claim if succeeds { result.units == cents }
+
   if cents.abs() > max_figure.units { fail TooLarge {} }
   Money.units(Int(cents))
+}
+
+// ## What a period has to show, in terms of its months
+
+// Names the same column in every month's table.
+type Place = company(Code) | removals | total
+
+// This is 0 for a company that has no column.
+spec fn company_cents(cells: [Money], columns: [consolidation.Column], code: Code) -> Int {
+  range_list(0, cells.size).sum(at => {
+    if columns.get(at) is some(column) and column.code == code and cells.get(at) is some(cell) {
+      cell.units
+    } else {
+      0
+    }
+  })
+}
+
+spec fn cents_at(figures: Figures, columns: [consolidation.Column], place: Place) -> Int {
+  match place {
+    :company(code) => company_cents(figures.companies, columns, code)
+    :removals => figures.removals.units
+    :total => figures.total.units
+  }
+}
+
+spec fn under_heading(
+  code: Code,
+  kind: Kind,
+  rows: [HeadingRow],
+  columns: [consolidation.Column],
+  place: Place,
+) -> Int {
+  rows.sum(row => if row.heading.code == code and row.heading.kind == kind {
+    cents_at(row.figures, columns, place)
+  } else {
+    0
+  })
+}
+
+spec fn figure_in(statement: Statement, row: Row, place: Place) -> Int {
+  match row {
+    :heading(code, kind) => under_heading(code, kind, statement.rows, statement.columns, place)
+    :income => cents_at(statement.income, statement.columns, place)
+    :expenses => cents_at(statement.expenses, statement.columns, place)
+    :profit => cents_at(statement.profit, statement.columns, place)
+    :minority => cents_at(statement.minority, statement.columns, place)
+    :owners => cents_at(statement.owners, statement.columns, place)
+  }
+}
+
+spec fn summed(row: Row, place: Place, months: [Month]) -> Int {
+  months.sum(month => figure_in(month.statement, row, place))
+}
+
+spec fn is_sum(figures: Figures, row: Row, columns: [Column], months: [Month]) -> Bool {
+  figures.companies.size == columns.size
+    and every at, column in columns {
+      figures.companies[at].units == summed(row, :company(column.code), months)
+    }
+    and figures.removals.units == summed(row, :removals, months)
+    and figures.total.units == summed(row, :total, months)
+}
+
+spec fn was_member(code: Code, months: [Month]) -> Bool {
+  any month in months {
+    any member in month.statement.columns { member.code == code }
+  }
+}
+
+spec fn has_each_member(columns: [Column], months: [Month]) -> Bool {
+  columns.all_distinct(column => column.code) and every code: Code {
+    was_member(code, months) == any column in columns { column.code == code }
+  }
+}
+
+spec fn was_shown(key: (Code, Kind), months: [Month]) -> Bool {
+  any month in months {
+    any row in month.statement.rows { (row.heading.code, row.heading.kind) == key }
+  }
+}
+
+spec fn has_each_heading(headings: [Heading], months: [Month]) -> Bool {
+  headings.all_distinct(heading => (heading.code, heading.kind)) and every key: (Code, Kind) {
+    was_shown(key, months) == any heading in headings { (heading.code, heading.kind) == key }
+  }
+}
+
+// A trade's income is what was sold, and its expense is what was bought.
+spec fn listed_side(side: Kind, parties: (Code, Code), listed: [Trade]) -> Int {
+  listed.sum(trade => if (trade.seller, trade.buyer) != parties {
+    0
+  } else if side == :income {
+    trade.sold.units
+  } else {
+    trade.bought.units
+  })
+}
+
+spec fn summed_side(side: Kind, parties: (Code, Code), months: [Month]) -> Int {
+  months.sum(month => listed_side(side, parties, month.statement.unmatched_trade))
+}
+
+spec fn is_disagreement(trade: Trade, months: [Month]) -> Bool {
+  trade.sold.units == summed_side(:income, (trade.seller, trade.buyer), months)
+    and trade.bought.units == summed_side(:expense, (trade.seller, trade.buyer), months)
+    and trade.sold != trade.bought
+}
+
+spec fn lists_disagreements(listed: [Trade], months: [Month]) -> Bool {
+  every trade in listed { is_disagreement(trade, months) } and every parties: (Code, Code) {
+    summed_side(:income, parties, months) == summed_side(:expense, parties, months)
+      or any trade in listed { (trade.seller, trade.buyer) == parties }
+  }
+}
+
+pub spec fn shows(totals: Totals, months: [Month]) -> Bool {
+  every month in months { month.statement.currency == totals.currency }
+    and has_each_member(totals.columns, months)
+    and has_each_heading(totals.rows.map(row => row.heading), months)
+    and every row in totals.rows {
+      is_sum(row.figures, :heading(row.heading.code, row.heading.kind), totals.columns, months)
+    }
+    and is_sum(totals.income, :income, totals.columns, months)
+    and is_sum(totals.expenses, :expenses, totals.columns, months)
+    and is_sum(totals.profit, :profit, totals.columns, months)
+    and is_sum(totals.minority, :minority, totals.columns, months)
+    and is_sum(totals.owners, :owners, totals.columns, months)
+    and lists_disagreements(totals.unmatched_trade, months)
+}
+
+spec fn is_large(cents: Int) -> Bool { postings.is_too_large(cents.abs()) }
+
+spec fn is_large_trade(sold: Int, bought: Int) -> Bool {
+  sold != bought and (is_large(sold) or is_large(bought) or is_large(sold - bought))
+}
+
+spec fn has_large_figure(months: [Month]) -> Bool {
+  any row: Row {
+    any place: Place { is_large(summed(row, place, months)) }
+  }
+}
+
+spec fn has_large_trade(months: [Month]) -> Bool {
+  any parties: (Code, Code) {
+    is_large_trade(summed_side(:income, parties, months), summed_side(:expense, parties, months))
+  }
+}
+
+spec fn fits(figures: Figures) -> Bool {
+  every cell in figures.companies { not is_large(cell.units) }
+    and not is_large(figures.removals.units)
+    and not is_large(figures.total.units)
+}
+
+spec fn is_within_limit(totals: Totals) -> Bool {
+  every row in totals.rows { fits(row.figures) }
+    and fits(totals.income)
+    and fits(totals.expenses)
+    and fits(totals.profit)
+    and fits(totals.minority)
+    and fits(totals.owners)
+    and every trade in totals.unmatched_trade {
+      not is_large_trade(trade.sold.units, trade.bought.units)
+    }
 }
