@@ -126,8 +126,15 @@ The proofs start from what the database's queries return, and end at the stateme
 **Withdrawing**
 - A withdrawal only succeeds if the query for a final statement that includes that company's month found none.
 
+**Periods**
+- Each figure in a period's table is exactly the sum of that figure in the statements that are added up, matched by company, and by a heading's code and kind. Every row adds across.
+- It has one column for each of their members and one row for each of their headings, and no others.
+- Its `unmatched_trade` has each seller and buyer whose listed sums differ, with those sums, and no others.
+- It shows no figure over 10^16 in size, and adding up is only refused if one would be.
+- It has no table if any month's report is incomplete, and it's only `final` if every month's is.
+
 **The CSV**
-- Each entry of a statement's `unmatched_trade` is passed to the code that writes a row, once and in order, and no other is. What that row's cells say is only tested.
+- Each entry of a month's or a period's `unmatched_trade` is passed to the code that writes a row, once and in order, and no other is. What that row's cells say is only tested.
 
 ## What's checked at run time
 
@@ -144,9 +151,10 @@ The proofs start from what the database's queries return, and end at the stateme
 - That a withdrawal deletes just that submission and its lines, which are then missing, and that it never succeeds along with a finalization that it races.
 - The text of the JSON and the CSV, and that both show the same unmatched trade.
 - That a draft's fingerprint changes with its statement, and that a misspelled or misplaced one is refused.
-- A period's figures, columns, rows, statuses and limits.
+- That a period reads each month from `first` to `last`, as of one moment, and adds up those months' own statements. That its columns add down to their profit, and that a final period never changes.
+- A period's names, the `months` of its report and of its columns, and that it isn't called `incomplete` or `draft` without cause.
 - Who may do what, even if their access ends while they send a request, and that no reply to an accountant gives away another company's submission.
 
 The tests include races, crashes, writes that go straight to the database, generated requests, and a model in exact fractions that's compared with the running server. The largest group that the quotas allow has a million lines. Its statement took about 10 s, in slow/largest.sh, and each request for it that's running needs about 1.5 GB. Finalizing it holds one core for about a second, in which `/healthz` may give 503. If all 500 of its members disagree with each other, its CSV is up to 590 MB, and takes 5 s more.
 
-A period works out each month that isn't final, one after another, while other requests are still answered. A year of 50 companies with 2,000 lines a month took 4 to 8 s, in test/year.py. A year of the largest group, with no month final and all of its members disagreeing, took 80 to 90 s and about 2 GB, in slow/largest_year.sh. A period is stopped after 10 minutes, with 504 or 503, or at 3 GB, with 507.
+A period works out each month that isn't final, one after another, while other requests are still answered. A year of 50 companies with 2,000 lines a month took 4 to 8 s, in test/year.py. A year of the largest group, with no month final and all of its members disagreeing, took 80 to 90 s and about 2 GB, in slow/largest_year.sh. A period is stopped with an error after 10 minutes, or at 3 GB.
