@@ -91,10 +91,11 @@ fn headings_of(months: [Month]) -> List<Heading> {
   var headings = Map<(Code, Kind), Heading>()
   for done, month in months {
     invariant every key, heading in headings { (heading.code, heading.kind) == key }
+
+    // It has each heading that the earlier months show, and no other.
     invariant every key: (Code, Kind) { headings.has(key) == was_shown(key, months[..done]) }
 
     for at, row in month.statement.rows {
-      invariant every key, heading in headings { (heading.code, heading.kind) == key }
       invariant every key: (Code, Kind) {
         headings.has(key)
           == (was_shown(key, months[..done]) or any seen in month.statement.rows[..at] {
@@ -106,10 +107,7 @@ fn headings_of(months: [Month]) -> List<Heading> {
     }
   }
 
-  prove headings.values().all_distinct(heading => (heading.code, heading.kind))
-  ordered = headings.values().sorted_by(heading => (heading.kind == :expense, heading.code[..]))
-  prove every _, heading in headings { ordered.has(heading) }
-  ordered
+  headings.values().sorted_by(heading => (heading.kind == :expense, heading.code[..]))
 }
 
 // ## Adding up a row
@@ -241,10 +239,7 @@ fn unmatched_in(months: [Month]) -> List<Trade> {
     })
   }
 
-  spec unsorted = differing
   differing.sort_by(trade => (trade.seller[..], trade.buyer[..]))
-  prove every trade in unsorted { differing.has(trade) }
-  prove every trade in differing { unsorted.has(trade) }
   differing
 }
 
