@@ -1,10 +1,17 @@
 // A statement's table and unmatched trade as CSV, for people to open.
 import csv
+import server/http
 import ./consolidation { HeadingRow, Statement }
 import ./figures { Figures }
 import ./terms { Code, Currency, Kind, Name }
 import ./totals { Totals }
 import ./trades { Trade }
+
+// Whether the headings that come to zero have rows.
+pub type Zeros = show | hide
+
+pub data Options { zeros: Zeros = :show }
+pub Options is http.Query
 
 // What the CSV shows of a month's statement or a period's. `names` is in the order of the columns.
 type Contents {
@@ -19,17 +26,18 @@ type Contents {
   unmatched_trade: [Trade],
 }
 
-pub fn of(statement: Statement, title: Str) -> csv.Writer {
+pub fn of(statement: Statement, title: Str, zeros: Zeros) -> csv.Writer {
   // Each entry of the unmatched trade is written once, in order, and no other is.
   claim write_trade.calls.size == statement.unmatched_trade.size
   claim before write_trade(_, trade, _, _) {
     statement.unmatched_trade.get(write_trade.calls.size) == some(trade)
   }
 
+  rows = statement.rows.filter(row => zeros == :show or row.figures.total != 0)
   write(title, Contents {
     currency: statement.currency,
     names: Map.of(statement.columns, column => (column.code, column.name)),
-    rows: statement.rows,
+    rows,
     income: statement.income,
     expenses: statement.expenses,
     profit: statement.profit,

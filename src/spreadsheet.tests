@@ -1,6 +1,11 @@
+import json
 import keys
 import server/scenarios
-import ./scenes { admin, hq_figures, map, set, set_owner, submit, test_keys, with_first_month }
+import ./scenes {
+  add_accountant, admin, hq_figures, map, set, set_owner, submit, test_keys, uk_figures,
+  with_first_month,
+}
+import ./terms { Amount, Line, LocalHeading }
 
 with scenarios, Keys, keys.KeyChecks = test_keys()
 
@@ -83,5 +88,166 @@ test "no seller's or buyer's name is a formula in the CSV" {
     rows = downloaded()
     expect rows[0][1..3] == [`'@Acme, "SA"`, "'=1+1"]
     expect rows[10] == ["'=1+1", `'@Acme, "SA"`, "250.00", "240.00", "10.00"]
+  })
+}
+
+// ## Leaving out zero rows
+
+const short_january: Str = "/groups/hq/statements/2027-01/csv?zeros=hide"
+
+const first_month_rows: List<Text> = [
+  "Sales,1000.00,250.00,-250.00,1000.00",
+  "Total income,1000.00,250.00,-250.00,1000.00",
+  "Costs,-250.00,-150.00,250.00,-150.00",
+  "Total expenses,-250.00,-150.00,250.00,-150.00",
+  "Profit,750.00,100.00,0.00,850.00",
+  "Less minority owners,0.00,-20.00,0.00,-20.00",
+  "Profit for the group's owners,750.00,80.00,0.00,830.00",
+]
+
+fn with_spare_headings(scene: fn()) {
+  with_first_month(() => {
+    set("/headings/grants", `{"name":"Grants","kind":"income"}`)
+    set("/headings/legal", `{"name":"Legal","kind":"expense"}`)
+    map("hq", `{"Aides":"grants","Avocats":"legal","Reprise":"legal"}`)
+    scene()
+  })
+}
+
+fn line(kind: Kind, heading: LocalHeading, amount: Amount, counterparty: Code? = none) -> Text {
+  json.encode(Line { kind, heading, amount, counterparty })
+}
+
+// Submits a company's figures from the first month, with more lines.
+fn add_lines(company: Str, month: Str, lines: [Text]) {
+  figures = if company == "hq" { hq_figures } else { uk_figures }
+  set(
+    "/companies/{company}/submissions/{month}",
+    figures.trim_suffix("]}") + "," + lines.join(",") + "]}",
+  )
+}
+
+fn rows_at(path: Str) -> List<Text> {
+  reply = admin().get(path)
+  expect reply.status() == 200
+  csv.rows(reply.body, ',').map(row => row.join(","))
+}
+
+fn has_row(rows: [Text], label: Str) -> Bool { rows.any(row => row.starts_with("{label},")) }
+
+test "zeros=hide leaves out the unused headings, and nothing else in the query does" {
+  with_spare_headings(() => {
+    titles: List<Text> = ["Draft for 2027-01 in EUR,Acme SA,Acme Ltd,Removals,Total"]
+    expect rows_at(short_january) == titles + first_month_rows
+    expect admin().get(short_january).header("content-disposition").contains(`"hq-2027-01.csv"`)
+
+    var full = titles + first_month_rows
+    full.insert(1, "Grants,0.00,0.00,0.00,0.00")
+    full.insert(5, "Legal,0.00,0.00,0.00,0.00")
+    expect rows_at("{january}/csv") == full
+    for query in [
+      "zeros=show", "other=1", "Zeros=hide", "other=1&other=2", "other=%ff", "%zz", "&",
+    ] {
+      expect admin().get("{january}/csv?{query}").body == admin().get("{january}/csv").body
+    }
+
+    expect admin().get(january).int_at("statement.rows.size") == 4
+    expect admin().get("{january}?zeros=hide").body == admin().get(january).body
+  })
+}
+
+test "a heading whose lines cancel is left out, but not one that's a cent from zero" {
+  with_spare_headings(() => {
+    lines = [line(:income, "Aides", 0.01), line(:expense, "Avocats", 40)]
+    add_lines("hq", "2027-01", lines + [line(:income, "Reprise", 40)])
+    var rows = rows_at(short_january)
+    expect rows.has("Grants,0.01,0.00,0.00,0.01") and not has_row(rows, "Legal")
+    expect rows.has("Profit,750.01,100.00,0.00,850.01")
+
+    add_lines("hq", "2027-01", lines + [line(:income, "Reprise", 39.99)])
+    rows = rows_at(short_january)
+    expect rows.has("Grants,0.01,0.00,0.00,0.01") and rows.has("Legal,-0.01,0.00,0.00,-0.01")
+    expect rows.has("Profit,750.00,100.00,0.00,850.00")
+  })
+}
+
+test "the subtotals, the profit and the owners' rows stay when they're zero" {
+  with_spare_headings(() => {
+    expect submit("hq", "EUR", []).status() == 204 and submit("uk", "GBP", []).status() == 204
+    expect rows_at(short_january) == [
+      "Draft for 2027-01 in EUR,Acme SA,Acme Ltd,Removals,Total",
+      "Total income,0.00,0.00,0.00,0.00",
+      "Total expenses,0.00,0.00,0.00,0.00",
+      "Profit,0.00,0.00,0.00,0.00",
+      "Less minority owners,0.00,0.00,0.00,0.00",
+      "Profit for the group's owners,0.00,0.00,0.00,0.00",
+    ]
+  })
+}
+
+test "the short CSV ends with the same unmatched trade" {
+  with_spare_headings(() => {
+    understate_purchase()
+    rows = rows_at(short_january)
+    expect not has_row(rows, "Grants") and not has_row(rows, "Legal")
+    expect rows.has("Costs,-240.00,-150.00,240.00,-150.00")
+    expect rows[8..] == [
+      ",,,,",
+      "Unmatched trade: seller,Buyer,Sold,Bought,Difference",
+      "Acme Ltd,Acme SA,250.00,240.00,10.00",
+    ]
+    expect rows[8..] == rows_at("{january}/csv")[10..]
+  })
+}
+
+test "a final statement's short CSV goes by the figures that were saved" {
+  with_spare_headings(() => {
+    finalize()
+    map("hq", `{"Achats":"legal"}`)
+    rows = rows_at(short_january)
+    expect rows[0] == "Final for 2027-01 in EUR,Acme SA,Acme Ltd,Removals,Total"
+    expect rows[1..] == first_month_rows
+    expect rows_at("{january}/csv").size == 10
+  })
+}
+
+// hq charges uk for advice, and both book it under Legal.
+fn recharge_advice() {
+  map("uk", `{"Advice":"legal"}`)
+  add_lines("hq", "2027-01", [line(:income, "Reprise", 100, "uk")])
+  add_lines("uk", "2027-01", [line(:expense, "Advice", 80, "hq")])
+}
+
+test "a month's short CSV goes by a heading's total alone" {
+  with_spare_headings(() => {
+    recharge_advice()
+    expect rows_at("{january}/csv").has("Legal,100.00,-100.00,0.00,0.00")
+    expect not has_row(rows_at(short_january), "Legal")
+  })
+}
+
+test "a short CSV is refused for a bad value, an accountant or a missing submission" {
+  with_spare_headings(() => {
+    ann = add_accountant("ann", ["hq"])
+    for report in [january] {
+      for query in [
+        "zeros=yes", "zeros=HIDE", "zeros=", "zeros", "zeros=hide&zeros=yes", "zeros=%ff",
+      ] {
+        refusal = admin().get("{report}/csv?{query}")
+        expect refusal.status() == 400 and refusal.text_at("field") == "zeros"
+        expect admin().get("{report}?{query}").status() == 200
+      }
+
+      expect admin().get("{report.replace("hq", "nobody")}/csv?zeros=yes").status() == 400
+      expect ann.get("{report}/csv?zeros=hide").status() == 403
+    }
+
+    expect admin().delete("/companies/uk/submissions/2027-01").status() == 204
+    for report in [january] {
+      refusal = admin().get("{report}/csv?zeros=hide")
+      expect refusal.status() == 409 and refusal.body == admin().get(report).body
+      expect refusal.contains(`"submissions":["uk"]`)
+      expect admin().get("{report}/csv?zeros=yes").status() == 400
+    }
   })
 }

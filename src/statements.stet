@@ -71,12 +71,20 @@ pub fn report_on(controller: Controller, edit tx: Tx, head: Code, month: YearMon
 }
 
 // The largest group's unmatched trade takes seconds to write, so that yields too.
-fn download(controller: Controller, edit tx: Tx, head: Code, month: YearMonth) -> http.Response {
+fn download(
+  controller: Controller,
+  edit tx: Tx,
+  head: Code,
+  month: YearMonth,
+  options: spreadsheet.Options,
+) -> http.Response {
   report = show(controller, edit tx, head, month)
   sheet = match report {
     :incomplete(_) => return reply(409, report)
-    :draft(draft) => serving.yielding(() => spreadsheet.of(draft.statement, "Draft for {month}"))
-    :final(saved) => serving.yielding(() => spreadsheet.of(saved.statement, "Final for {month}"))
+    :draft(draft) =>
+      serving.yielding(() => spreadsheet.of(draft.statement, "Draft for {month}", options.zeros))
+    :final(saved) =>
+      serving.yielding(() => spreadsheet.of(saved.statement, "Final for {month}", options.zeros))
   }
 
   sheets.download("{head}-{month}.csv", sheet)
