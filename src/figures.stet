@@ -19,6 +19,8 @@ pub fn Figures.new(take companies: List<Money>, removals: Money) -> Figures {
 
 pub fn Figures.zero(columns: Size) -> Figures { Figures(List.filled(columns, Money(0)), 0) }
 
+pub fn Figures.is_zero(self) -> Bool { @companies.all(cell => cell == 0) and @removals == 0 }
+
 // Adds two rows of one table, column by column.
 pub fn Figures.plus(self, other: Figures) -> Figures {
   require @companies.size == other.companies.size

@@ -54,11 +54,13 @@ fn download(
   head: Code,
   first: YearMonth,
   last: YearMonth,
+  options: spreadsheet.Options,
 ) -> http.Response {
   report = show(controller, edit tx, head, first, last)
   statement = report.statement else return http.json(409, json.encode(report))
   status = if report.status == :final { "Final" } else { "Draft" }
-  sheet = serving.yielding(() => spreadsheet.of_period(statement, "{status} for {first} to {last}"))
+  title = "{status} for {first} to {last}"
+  sheet = serving.yielding(() => spreadsheet.of_period(statement, title, options.zeros))
   sheets.download("{head}-{first}-to-{last}.csv", sheet)
 }
 

@@ -47,16 +47,18 @@ pub fn of(statement: Statement, title: Str, zeros: Zeros) -> csv.Writer {
   })
 }
 
-pub fn of_period(statement: Totals, title: Str) -> csv.Writer {
+pub fn of_period(statement: Totals, title: Str, zeros: Zeros) -> csv.Writer {
   claim write_trade.calls.size == statement.unmatched_trade.size
   claim before write_trade(_, trade, _, _) {
     statement.unmatched_trade.get(write_trade.calls.size) == some(trade)
   }
 
+  // A period's columns have to add down, so a total of zero isn't enough to leave a row out.
+  rows = statement.rows.filter(row => zeros == :show or not row.figures.is_zero())
   write(title, Contents {
     currency: statement.currency,
     names: Map.of(statement.columns, column => (column.code, column.name)),
-    rows: statement.rows,
+    rows,
     income: statement.income,
     expenses: statement.expenses,
     profit: statement.profit,

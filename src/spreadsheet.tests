@@ -94,6 +94,7 @@ test "no seller's or buyer's name is a formula in the CSV" {
 // ## Leaving out zero rows
 
 const short_january: Str = "/groups/hq/statements/2027-01/csv?zeros=hide"
+const just_january: Str = "/groups/hq/periods/2027-01/2027-01"
 
 const first_month_rows: List<Text> = [
   "Sales,1000.00,250.00,-250.00,1000.00",
@@ -145,10 +146,13 @@ test "zeros=hide leaves out the unused headings, and nothing else in the query d
     full.insert(1, "Grants,0.00,0.00,0.00,0.00")
     full.insert(5, "Legal,0.00,0.00,0.00,0.00")
     expect rows_at("{january}/csv") == full
+    expect rows_at("{just_january}/csv")[1..] == full[1..]
     for query in [
       "zeros=show", "other=1", "Zeros=hide", "other=1&other=2", "other=%ff", "%zz", "&",
     ] {
-      expect admin().get("{january}/csv?{query}").body == admin().get("{january}/csv").body
+      for report in [january, just_january] {
+        expect admin().get("{report}/csv?{query}").body == admin().get("{report}/csv").body
+      }
     }
 
     expect admin().get(january).int_at("statement.rows.size") == 4
@@ -208,6 +212,29 @@ test "a final statement's short CSV goes by the figures that were saved" {
     expect rows[0] == "Final for 2027-01 in EUR,Acme SA,Acme Ltd,Removals,Total"
     expect rows[1..] == first_month_rows
     expect rows_at("{january}/csv").size == 10
+    expect rows_at("{just_january}/csv?zeros=hide")[1..] == first_month_rows
+  })
+}
+
+test "a period's short CSV goes by its own figures, whatever its months show" {
+  with_spare_headings(() => {
+    set("/rates/2027-02/GBP/EUR", `{"rate":1.25}`)
+    set("/companies/uk/submissions/2027-02", uk_figures)
+    add_lines("hq", "2027-01", [line(:expense, "Avocats", 40)])
+    add_lines("hq", "2027-02", [line(:expense, "Avocats", -40)])
+    expect rows_at(short_january).has("Legal,-40.00,0.00,0.00,-40.00")
+    expect rows_at("/groups/hq/statements/2027-02/csv?zeros=hide")
+      .has("Legal,40.00,0.00,0.00,40.00")
+
+    path = "/groups/hq/periods/2027-01/2027-02/csv?zeros=hide"
+    rows = rows_at(path)
+    expect not has_row(rows, "Grants") and not has_row(rows, "Legal")
+    expect rows.has("Sales,2000.00,500.00,-500.00,2000.00")
+    expect rows.has("Profit for the group's owners,1500.00,160.00,0.00,1660.00")
+    expect admin().get(path).header("content-disposition").contains(`"hq-2027-01-to-2027-02.csv"`)
+
+    add_lines("hq", "2027-02", [line(:expense, "Avocats", -39.99)])
+    expect rows_at(path).has("Legal,-0.01,0.00,0.00,-0.01")
   })
 }
 
@@ -226,10 +253,29 @@ test "a month's short CSV goes by a heading's total alone" {
   })
 }
 
+test "a period's short CSV keeps a row that its columns need to add down" {
+  with_spare_headings(() => {
+    recharge_advice()
+    expect rows_at("{just_january}/csv?zeros=hide")[1..7] == [
+      "Sales,1000.00,250.00,-250.00,1000.00",
+      "Total income,1000.00,250.00,-250.00,1000.00",
+      "Costs,-250.00,-150.00,250.00,-150.00",
+      "Legal,100.00,-100.00,0.00,0.00",
+      "Total expenses,-150.00,-250.00,250.00,-150.00",
+      "Profit,850.00,0.00,0.00,850.00",
+    ]
+
+    map("hq", `{"Reprise":"grants"}`)
+    rows = rows_at("{just_january}/csv?zeros=hide")
+    expect rows.has("Grants,100.00,0.00,-100.00,0.00")
+      and rows.has("Legal,0.00,-100.00,100.00,0.00")
+  })
+}
+
 test "a short CSV is refused for a bad value, an accountant or a missing submission" {
   with_spare_headings(() => {
     ann = add_accountant("ann", ["hq"])
-    for report in [january] {
+    for report in [january, just_january] {
       for query in [
         "zeros=yes", "zeros=HIDE", "zeros=", "zeros", "zeros=hide&zeros=yes", "zeros=%ff",
       ] {
@@ -243,7 +289,7 @@ test "a short CSV is refused for a bad value, an accountant or a missing submiss
     }
 
     expect admin().delete("/companies/uk/submissions/2027-01").status() == 204
-    for report in [january] {
+    for report in [january, just_january] {
       refusal = admin().get("{report}/csv?zeros=hide")
       expect refusal.status() == 409 and refusal.body == admin().get(report).body
       expect refusal.contains(`"submissions":["uk"]`)
