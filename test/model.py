@@ -14,6 +14,7 @@ COMPANIES = {"a": "EUR", "b": "GBP", "c": "JPY", "d": "EUR", "e": "GBP"}
 HEADINGS = {"fees": "income", "sales": "income", "goods": "expense", "wages": "expense"}
 LOCAL_HEADINGS = ["Ventes", "売上", "Rent & rates", "it's 7000"]
 rng = random.Random(2027)
+zero_rows = Counter()  # the kinds of row with a total of zero that have been tried
 
 
 def to_cent(exact):
@@ -97,6 +98,30 @@ def check_unmatched(path, expected):
     assert rows[len(HEADINGS) + 6:] == padded, (path, rows, padded)
 
 
+def check_short_csv(path, is_period):
+    """It's the full CSV's own lines, less the headings that come to zero."""
+    full = call("GET", f"{path}/csv", status=200).splitlines(keepends=True)
+    short = call("GET", f"{path}/csv?zeros=hide", status=200).splitlines(keepends=True)
+    end = next(at for at, row in enumerate(csv.reader(full)) if row[0] == "Total expenses")
+    expected = full[:1]
+    for line, (label, *cells) in zip(full[1:end], csv.reader(full[1:end])):
+        if label == "Total income" or cells[-1] != "0.00":
+            expected.append(line)
+            continue
+        has_figures = set(cells) != {"0.00"}
+        zero_rows[is_period, has_figures] += 1
+        if is_period and has_figures:
+            expected.append(line)
+    assert short == expected + full[end:], (path, short, full)
+
+    # A period adds down in every column, and a month in its Total column.
+    rows = list(csv.reader(short))
+    profit = next(at for at, row in enumerate(rows) if row[0] == "Profit")
+    headings = [row for row in rows[1:profit] if not row[0].startswith("Total ")]
+    for column in range(1, len(rows[0])) if is_period else [-1]:
+        assert sum(Fraction(row[column]) for row in headings) == Fraction(rows[profit][column]), (path, short)
+
+
 def random_lines(company):
     others = [None, None] + [code for code in COMPANIES if code != company]
     keys = [(rng.choice(["income", "expense"]), rng.choice(LOCAL_HEADINGS), rng.choice(others))
@@ -131,8 +156,10 @@ def check_month(month):
         path = f"/groups/{head}/statements/{month}"
         expected, unmatched = expected_statement(head, stakes, rates, mappings, lines)
         check_unmatched(path, unmatched)
+        check_short_csv(path, is_period=False)
         finals[path] = call("POST", f"{path}/finalize", status=201)
         check_unmatched(path, unmatched)
+        check_short_csv(path, is_period=False)
         assert table_of(finals[path]["statement"]) == expected, (path, finals[path], expected)
     return finals
 
@@ -150,7 +177,8 @@ def check_period(head, months):
     """A period has to be what its months' own reports add up to."""
     reports = {month: call("GET", f"/groups/{head}/statements/{month}", status=200) for month in months}
     statements = {month: report["statement"] for month, report in reports.items()}
-    period = call("GET", f"/groups/{head}/periods/{months[0]}/{months[-1]}", status=200)
+    path = f"/groups/{head}/periods/{months[0]}/{months[-1]}"
+    period = call("GET", path, status=200)
     found = period["statement"]
     assert period["months"] == [dict(month=month, status=reports[month]["status"]) for month in months]
     assert period["status"] == ("final" if all(r["status"] == "final" for r in reports.values()) else "draft")
@@ -184,6 +212,7 @@ def check_period(head, months):
         if sold != bought:
             unmatched.append(dict(seller=seller, buyer=buyer, sold=sold, bought=bought))
     assert found["unmatched_trade"] == unmatched, (head, months)
+    check_short_csv(path, is_period=True)
 
 
 def check_periods(months):
@@ -213,3 +242,4 @@ with server():
     for path, final in finals.items():
         assert call("GET", path, status=200) == final, path
     check_periods([f"{2024 + at // 12}-{at % 12 + 1:02}" for at in range(24)])
+    assert len(zero_rows) == 4, zero_rows

@@ -55,4 +55,6 @@ with server():
     assert statement["profit"]["companies"] == [12 * 2000 * AMOUNT] * SIZE
     assert statement["profit"]["total"] == 12 * SIZE * AMOUNT
     assert len(statement["unmatched_trade"]) == SIZE * (SIZE - 1)
-    assert while_writing(f"{path}/csv").count("\r\n") == 506 + 2 + SIZE * (SIZE - 1)
+    # Sales to members fill every heading, so a period has no row to leave out.
+    for query in ["", "?zeros=hide"]:
+        assert while_writing(f"{path}/csv{query}").count("\r\n") == 506 + 2 + SIZE * (SIZE - 1)
