@@ -33,6 +33,22 @@ pub fn of(statement: Statement, title: Str, zeros: Zeros) -> csv.Writer {
     statement.unmatched_trade.get(write_trade.calls.size) == some(trade)
   }
 
+  // A heading's row is only left out on request, and then exactly if its total is zero.
+  claim before write(_, contents) {
+    if zeros == :show {
+      contents.rows == statement.rows
+    } else {
+      contents.rows == statement.rows.filter(row => row.figures.total.units != 0)
+    }
+  }
+
+  // No money goes missing from the Total column.
+  claim before write(_, contents) {
+    every kind: Kind {
+      total_of(contents.rows, kind) == total_of(statement.rows, kind)
+    }
+  }
+
   rows = statement.rows.filter(row => zeros == :show or row.figures.total != 0)
   write(title, Contents {
     currency: statement.currency,
@@ -53,6 +69,22 @@ pub fn of_period(statement: Totals, title: Str, zeros: Zeros) -> csv.Writer {
     statement.unmatched_trade.get(write_trade.calls.size) == some(trade)
   }
 
+  // A heading's row is only left out on request, and then exactly if all of its cells are zero.
+  claim before write(_, contents) {
+    if zeros == :show {
+      contents.rows == statement.rows
+    } else {
+      contents.rows == statement.rows.filter(row => has_figure(row.figures))
+    }
+  }
+
+  // No money goes missing from any column.
+  claim before write(_, contents) {
+    every kind: Kind, at: Size {
+      column_sum(contents.rows, kind, at) == column_sum(statement.rows, kind, at)
+    }
+  }
+
   // A period's columns have to add down, so a total of zero isn't enough to leave a row out.
   rows = statement.rows.filter(row => zeros == :show or not row.figures.is_zero())
   write(title, Contents {
@@ -66,6 +98,26 @@ pub fn of_period(statement: Totals, title: Str, zeros: Zeros) -> csv.Writer {
     owners: statement.owners,
     unmatched_trade: statement.unmatched_trade,
   })
+}
+
+spec fn has_figure(figures: Figures) -> Bool {
+  figures.total.units != 0
+    or figures.removals.units != 0
+    or any cell in figures.companies { cell.units != 0 }
+}
+
+spec fn total_of(rows: [HeadingRow], kind: Kind) -> Int {
+  rows.sum(row => if row.heading.kind == kind { row.figures.total.units } else { 0 })
+}
+
+// The columns are the companies, the removals and the total.
+spec fn cell_at(figures: Figures, at: Size) -> Int {
+  if at < figures.companies.size { return figures.companies[at].units }
+  if at == figures.companies.size { figures.removals.units } else { figures.total.units }
+}
+
+spec fn column_sum(rows: [HeadingRow], kind: Kind, at: Size) -> Int {
+  rows.sum(row => if row.heading.kind == kind { cell_at(row.figures, at) } else { 0 })
 }
 
 // The title goes in the top left cell.
