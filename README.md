@@ -52,6 +52,17 @@ Once February and March have their rates and submissions too, this is the first 
 
 Each figure is the sum of that figure in the months, so each month keeps its own rate, shares, mappings and members.
 
+## Leaving out zero rows
+
+A statement has a row for every heading. For a shorter CSV of a month or a period:
+
+    api GET '/groups/hq/statements/2027-01/csv?zeros=hide'
+    api GET '/groups/hq/periods/2027-01/2027-03/csv?zeros=hide'
+
+That leaves out each heading whose Total is 0.00. The subtotals, the profit, the owners' rows, every column and the unmatched trade all stay. `?zeros=show` is the default, and any other value is 400.
+
+A heading can have a Total of 0.00 and still have figures in other columns, as when it's only used for trade between members. A period keeps that row, since its columns must add down. A month leaves it out, so its companies' and removals' cells may then not add down to their subtotals.
+
 ## Routes
 
 Each needs a bearer token, apart from `GET /healthz`. A controller may call them all. An accountant may list companies, headings and rates, and call those marked * for their own companies. A refusal is `{"error": …}`, often with a `code` and a `field`.
@@ -68,10 +79,10 @@ Each needs a bearer token, apart from `GET /healthz`. A controller may call them
 | `GET`* `/companies/:company/submissions`, `GET`* or `PUT`* `…/submissions/:month` | `{currency, lines: [{kind, heading, amount, counterparty}]}` replaces the month. Give a `counterparty` whenever the buyer or seller is a registered company |
 | `DELETE`* `/companies/:company/submissions/:month` | Withdraws it, as if it had never been sent. It's 404 if there's none, and 409 `month_is_final` if any final statement includes it. Sending no lines doesn't withdraw a month |
 | `GET /groups/:head/statements/:month` | The report on the group that any company heads, in that company's currency |
-| `GET /groups/:head/statements/:month/csv` | Its table and any unmatched trade, or 409 if it's incomplete |
+| `GET /groups/:head/statements/:month/csv` | Its table and any unmatched trade, or 409 if it's incomplete. It takes `?zeros=hide` |
 | `POST /groups/:head/statements/:month/finalize` | The final report, with 201, or 200 for a repeat. It's 409 if it's incomplete, or if you pass a draft's `?fingerprint=` and the statement has changed since. Any other name in the query, or a body other than `{}`, gets 400 |
 | `GET /groups/:head/periods/:first/:last` | The report on 1 to 12 months, both ends included. A longer or reversed period is 400 `bad_period`. It's 422 `too_large` if any month is, or if it would show a figure over 10^16 in size |
-| `GET /groups/:head/periods/:first/:last/csv` | Its table and any unmatched trade, or 409 if it's incomplete |
+| `GET /groups/:head/periods/:first/:last/csv` | Its table and any unmatched trade, or 409 if it's incomplete. It takes `?zeros=hide` |
 
 A report's `status` is `incomplete`, `draft` or `final`. An incomplete one has `missing`, which lists `submissions`, `rates` and `mappings`. The others have a `statement`, with:
 - `currency`, and `columns`, which has each member with its `rate` and `percent_owned`.
@@ -135,6 +146,8 @@ The proofs start from what the database's queries return, and end at the stateme
 
 **The CSV**
 - Each entry of a month's or a period's `unmatched_trade` is passed to the code that writes a row, once and in order, and no other is. What that row's cells say is only tested.
+- The headings' rows reach the code that writes the table unchanged and in order. None is left out unless zeros are hidden, and then just those whose total is zero in a month, or whose cells are all zero in a period.
+- Leaving them out doesn't change what the income headings or the expense headings add up to, in a month's Total column or in any of a period's columns. Reading `zeros` from the query, and writing the rows, are only tested.
 
 ## What's checked at run time
 
@@ -149,7 +162,7 @@ The proofs start from what the database's queries return, and end at the stateme
 - The order of rows, of the columns after the head's, and of the lists, and that nothing is listed twice.
 - That a final statement, `missing` and the refusal of large books reach the reply as they are, and that the routes refuse nothing else that's valid.
 - That a withdrawal deletes just that submission and its lines, which are then missing, and that it never succeeds along with a finalization that it races.
-- The text of the JSON and the CSV, and that both show the same unmatched trade.
+- The text of the JSON and the CSV, and that both show the same unmatched trade. That each line of a short CSV is the same as in the full one.
 - That a draft's fingerprint changes with its statement, and that a misspelled or misplaced one is refused.
 - That a period reads each month from `first` to `last`, as of one moment, and adds up those months' own statements. That its columns add down to their profit, and that a final period never changes.
 - A period's names, the `months` of its report and of its columns, and that it isn't called `incomplete` or `draft` without cause.
