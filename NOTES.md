@@ -42,7 +42,7 @@
 - A statement has a row for every heading: income first, and then by code. Its columns are the head, and then the members by code.
 - In the CSV's first column, a name that a spreadsheet would convert, such as 007, gets a ' before it, whether it's a heading's or a seller's. In other columns, only a name that could run as a formula does.
 - `?zeros=hide` leaves a heading out of a month's CSV if its Total is 0.00, and out of a period's if all of its cells for the period are. Each row is judged by itself, so a period keeps two rows that cancel each other. No other row or column is ever left out.
-- A bad `zeros` gets 400, even if the head is unknown or the report is incomplete.
+- A `zeros` that has a bad value or is given twice gets 400, even if the head is unknown or the report is incomplete.
 - Each group is finalized separately, and that locks its members' submissions for the month.
 - If finalizing keeps conflicting with other writes, they wait while it tries again alone. For the largest group that's about 10 s.
 - A period counts each month as the same head's report shows it, all as of one moment. Nothing is translated, shared or rounded again, and reading it locks nothing.
