@@ -107,47 +107,57 @@ A period's report has `months`, which lists each `{month, status}`, with `missin
 
 ## What's proved
 
-The proofs start from what the database's queries return, and end at the statement, before it's turned into the text of the JSON or the CSV. They cover calls that return, so they don't rule out a panic, which is a 500.
+The proofs cover working out a statement from a group's books: its members, with their shares, lines, mappings and rates. These limits apply to every rule below:
+- Reading the books from the database, saving a final statement, and writing the JSON or the CSV are only tested, except where a rule says more.
+- A line is trade between members only if its `counterparty` names a member. Any other line counts as trade with an outsider, even if its accountant just forgot to name one.
+- A final statement is shown as it was saved, even if an earlier version worked it out differently.
+- The proofs don't rule out a panic, which is a 500, or a slow answer.
 
 **Who is in the group**
 - A statement has one column for each member, with the head first, and is in the head's currency. A company other than the head is a member exactly when members hold more than half of it in that month.
-- The head's share of a member is each owning member's stake times the head's share of that owner, rounded down at the 16th place and added up. It's never more than the members hold, and a company that's all held by wholly owned members is wholly owned.
+- Shares multiply along each chain of members, and the chains are added, so 80% of a company that holds 60% of another is 48% of that one. Each step rounds down at the 16th place.
+- The head's share is never more than the members hold, and a company that's all held by wholly owned members is wholly owned.
 
 **When there's a statement**
-- A member counts as having submitted exactly when the query for that month finds it. Its books have every line that was read, mapped or not, and just the mappings that were read with them.
+- A member counts as having submitted exactly when the query for that month finds it. No line that was read is dropped, even if it's unmapped, and the mappings are just those that were read with the lines.
 - Books are reported as incomplete exactly when a member lacks a submission, a rate or a mapping, and `missing` names just those.
 - Complete books are refused as too large exactly when their translated lines come to more than 10^16, ignoring signs.
 
 **What it shows,** as a draft and when it's finalized
-- The draft that the route's handler returns shows the books of the group and month asked for. The handler doesn't alter a report of any status once it's made.
-- Each column has its member's own code, name, currency, rate and share.
-- Every row adds across exactly, in whole cents. The income and expense totals add down their headings in every column.
+- A month's JSON draft is made from the books of the group and month asked for. That route doesn't alter a report once it's made, whatever its status.
+- Each column has the code, name, currency, rate and share that the books give for its member.
+- Every row adds across exactly, in whole cents. In every column, the income and expense totals are the sums of all their headings, including any that `?zeros=hide` leaves out.
 - A company's cell is the sum of its lines that are mapped to that heading, each translated to the nearest cent. Its profit is the sum of all its lines.
-- A heading's removals are exactly its lines whose counterparty is a member too. The group's profit is exactly what its members earned from outsiders.
+- A heading's removals are exactly its lines whose counterparty is a member too. The group's profit is exactly the sum of all the other lines.
 - `unmatched_trade` has each seller and buyer in the group who disagree, with what each reports, and no others.
-- In each company's column, the minority's share is the nearest cent to their percentage of the profit shown. Their total is the sum of their shares of what each company really made, after the differences that NOTES.md describes. Those amounts add up to the group's profit, so nobody shares in profit that wasn't made.
-- What a company really made differs from its profit by no more than it and each other member disagree on the net of their trade, whichever kind they book it under.
-- The two kinds of owner together get exactly the profit, in every column. A wholly owned group sets nothing aside.
+- In each company's column, the minority's share is their percentage of that company's profit, to the nearest cent. That profit includes trade with members, so they can have a share even when the group makes nothing.
+- In the Total column, their share is worked out in the same way, but each company's profit is first adjusted for unmatched trade, as NOTES.md describes. The adjusted profits add up to the group's profit.
+- A company's profit is adjusted by no more than it and the other members disagree about their trade. If one's gain is the other's loss, they agree, whether they book it as income or as an expense.
+- The minority and the group's owners together get exactly the profit, in every column. A wholly owned group sets nothing aside.
 
 **Finalizing**
 - On any route, a statement is only finalized from complete books of that group and month, which were read in the same transaction.
-- The route finalizes only the group and month in its path. If it's given a fingerprint, it only saves a statement that has that fingerprint.
-- It never answers that complete books are incomplete. It saves them, or fails with an error.
+- The route finalizes only the group and month in its path. If it's given a fingerprint, it only saves a statement that has that fingerprint. That a changed statement gets another fingerprint is only tested.
+- If the books are complete and the month isn't final yet, it saves their statement or fails with an error.
 
 **Withdrawing**
 - A withdrawal only succeeds if the query for a final statement that includes that company's month found none.
 
 **Periods**
-- Each figure in a period's table is exactly the sum of that figure in the statements that are added up, matched by company, and by a heading's code and kind. Every row adds across.
-- It has one column for each of their members and one row for each of their headings, and no others.
-- Its `unmatched_trade` has each seller and buyer whose listed sums differ, with those sums, and no others.
-- It shows no figure over 10^16 in size, and adding up is only refused if one would be.
+
+These rules are about adding up the months' statements. That the right statements are fetched is only tested.
+- Each figure in a period's table is exactly the sum of that figure in the months, matched by company, and by a heading's code and kind. Every row adds across.
+- It has one column for each company that any of the months has, one row for each such heading, and no others.
+- Its `unmatched_trade` adds up the months' own entries for each seller and buyer, and lists just those who still disagree. A month in which they agree has no entry, so `sold` and `bought` can be less than their whole trade.
+- It shows no figure over 10^16 in size, and adding up is only refused if a figure would be that large.
 - It has no table if any month's report is incomplete, and it's only `final` if every month's is.
 
 **The CSV**
-- Each entry of a month's or a period's `unmatched_trade` is passed to the code that writes a row, once and in order, and no other is. What that row's cells say is only tested.
-- The headings' rows reach the code that writes the table unchanged and in order. None is left out unless zeros are hidden, and then just those whose total is zero in a month, or whose cells are all zero in a period.
-- Leaving them out doesn't change what the income headings or the expense headings add up to, in a month's Total column or in any of a period's columns. Reading `zeros` from the query, and writing the rows, are only tested.
+
+These rules are about choosing a statement's rows. That a download uses the right statement and the query's `zeros`, that it's rightly titled Draft or Final, and what its cells say are only tested.
+- Every entry of `unmatched_trade` is chosen once and in order, and no other is.
+- Every heading's row is chosen, unchanged and in order, unless zeros are hidden. Then a month leaves out just those whose Total is zero, and a period just those whose cells are all zero.
+- Hiding zeros doesn't change what the income rows or the expense rows add up to in a month's Total column, or in any column of a period. A month's other columns may no longer add down.
 
 ## What's checked at run time
 
@@ -157,7 +167,7 @@ The proofs start from what the database's queries return, and end at the stateme
 
 ## What's only tested
 
-- That the SQL finds the right stakes, companies, headings, rates, mappings and lines, and saves and returns a final statement unchanged.
+- That the right stakes, companies, headings, rates, mappings and lines are read from the database into the books, and that a final statement is saved and returned unchanged.
 - That no statement panics. That rests on no sum overflowing under the limit above, and on the routes refusing circles of ownership and stakes of over 100%.
 - The order of rows, of the columns after the head's, and of the lists, and that nothing is listed twice.
 - That a final statement, `missing` and the refusal of large books reach the reply as they are, and that the routes refuse nothing else that's valid.
