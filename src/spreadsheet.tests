@@ -245,11 +245,47 @@ fn recharge_advice() {
   add_lines("uk", "2027-01", [line(:expense, "Advice", 80, "hq")])
 }
 
-test "a month's short CSV goes by a heading's total alone" {
+test "a month's short CSV keeps a recharge, though its total is zero" {
   with_spare_headings(() => {
     recharge_advice()
     expect rows_at("{january}/csv").has("Legal,100.00,-100.00,0.00,0.00")
-    expect not has_row(rows_at(short_january), "Legal")
+    expect rows_at(short_january).has("Legal,100.00,-100.00,0.00,0.00")
+  })
+}
+
+test "a month's short CSV shows a fee between members, as the period of that month does" {
+  with_spare_headings(() => {
+    set("/headings/fees", `{"name":"Fees earned","kind":"income"}`)
+    set("/headings/fees_paid", `{"name":"Fees paid","kind":"expense"}`)
+    map("hq", `{"Honoraires":"fees"}`)
+    map("uk", `{"Fees":"fees_paid"}`)
+    add_lines("hq", "2027-01", [line(:income, "Honoraires", 100, "uk")])
+    add_lines("uk", "2027-01", [line(:expense, "Fees", 80, "hq")])
+    if each(false, true) { finalize() }
+
+    rows = rows_at(short_january)
+    expect rows[1..7] == [
+      "Fees earned,100.00,0.00,-100.00,0.00",
+      "Sales,1000.00,250.00,-250.00,1000.00",
+      "Total income,1100.00,250.00,-350.00,1000.00",
+      "Costs,-250.00,-150.00,250.00,-150.00",
+      "Fees paid,0.00,-100.00,100.00,0.00",
+      "Total expenses,-250.00,-250.00,350.00,-150.00",
+    ]
+    expect rows[1..] == rows_at("{just_january}/csv?zeros=hide")[1..]
+  })
+}
+
+test "a heading stays if two companies' figures cancel, and goes if one company's lines do" {
+  with_spare_headings(() => {
+    map("uk", `{"Grants":"grants"}`)
+    add_lines("hq", "2027-01", [line(:income, "Aides", 50)])
+    add_lines("uk", "2027-01", [line(:income, "Grants", -40)])
+    expect rows_at(short_january).has("Grants,50.00,-50.00,0.00,0.00")
+
+    set("/companies/uk/submissions/2027-01", uk_figures)
+    add_lines("hq", "2027-01", [line(:income, "Aides", 50), line(:expense, "Aides", 50)])
+    expect not has_row(rows_at(short_january), "Grants")
   })
 }
 
