@@ -42,12 +42,7 @@ pub fn of(statement: Statement, title: Str, zeros: Zeros) -> csv.Writer {
     }
   }
 
-  // No money goes missing from the Total column.
-  claim before write(_, contents) {
-    every kind: Kind {
-      total_of(contents.rows, kind) == total_of(statement.rows, kind)
-    }
-  }
+  claim before write(_, contents) { keeps_all_money(contents.rows, statement.rows) }
 
   rows = statement.rows.filter(row => zeros == :show or row.figures.total != 0)
   write(title, Contents {
@@ -78,12 +73,7 @@ pub fn of_period(statement: Totals, title: Str, zeros: Zeros) -> csv.Writer {
     }
   }
 
-  // No money goes missing from any column.
-  claim before write(_, contents) {
-    every kind: Kind, at: Size {
-      column_sum(contents.rows, kind, at) == column_sum(statement.rows, kind, at)
-    }
-  }
+  claim before write(_, contents) { keeps_all_money(contents.rows, statement.rows) }
 
   // A period's columns have to add down, so a total of zero isn't enough to leave a row out.
   rows = statement.rows.filter(row => zeros == :show or not row.figures.is_zero())
@@ -106,8 +96,9 @@ spec fn has_figure(figures: Figures) -> Bool {
     or any cell in figures.companies { cell.units != 0 }
 }
 
-spec fn total_of(rows: [HeadingRow], kind: Kind) -> Int {
-  rows.sum(row => if row.heading.kind == kind { row.figures.total.units } else { 0 })
+// Whether every column's income and expenses come to the same in the rows that are shown as in all.
+spec fn keeps_all_money(shown: [HeadingRow], rows: [HeadingRow]) -> Bool {
+  every kind: Kind, at: Size { column_sum(shown, kind, at) == column_sum(rows, kind, at) }
 }
 
 // The columns are the companies, the removals and the total.

@@ -98,10 +98,27 @@ def check_unmatched(path, expected):
     assert rows[len(HEADINGS) + 6:] == padded, (path, rows, padded)
 
 
+def check_sums(lines):
+    """Any CSV's rows add across, and its columns add down to their subtotals and their profit."""
+    rows = list(csv.reader(lines))
+    labels = [row[0] for row in rows]
+    income, expenses, profit, owners = map(
+        labels.index, ["Total income", "Total expenses", "Profit", "Profit for the group's owners"])
+    for row in rows[1:owners + 1]:
+        assert sum(map(Fraction, row[1:-1])) == Fraction(row[-1]), (row, lines)
+    for column in range(1, len(rows[0])):
+        cells = [0] + [Fraction(row[column]) for row in rows[1:owners + 1]]
+        assert sum(cells[:income]) == cells[income], (column, lines)
+        assert sum(cells[income + 1:expenses]) == cells[expenses], (column, lines)
+        assert cells[income] + cells[expenses] == cells[profit], (column, lines)
+
+
 def check_short_csv(path, is_period):
     """It's the full CSV's own lines, less the headings that come to zero."""
     full = call("GET", f"{path}/csv", status=200).splitlines(keepends=True)
     short = call("GET", f"{path}/csv?zeros=hide", status=200).splitlines(keepends=True)
+    check_sums(full)
+    check_sums(short)
     end = next(at for at, row in enumerate(csv.reader(full)) if row[0] == "Total expenses")
     expected = full[:1]
     for line, (label, *cells) in zip(full[1:end], csv.reader(full[1:end])):
@@ -113,13 +130,6 @@ def check_short_csv(path, is_period):
         if is_period and has_figures:
             expected.append(line)
     assert short == expected + full[end:], (path, short, full)
-
-    # A period adds down in every column, and a month in its Total column.
-    rows = list(csv.reader(short))
-    profit = next(at for at, row in enumerate(rows) if row[0] == "Profit")
-    headings = [row for row in rows[1:profit] if not row[0].startswith("Total ")]
-    for column in range(1, len(rows[0])) if is_period else [-1]:
-        assert sum(Fraction(row[column]) for row in headings) == Fraction(rows[profit][column]), (path, short)
 
 
 def random_lines(company):
