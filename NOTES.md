@@ -1,7 +1,7 @@
 # Notes
 
 ## Open questions about the spec
-- With `?zeros=hide`, should a heading stay if its Total is 0.00 but its other cells aren't? A fee between members is like that: 100.00 for the seller, and -100.00 in the removals. The ticket leaves it out, but the columns then don't add down, which rule 13 forbids in a period. So a period's CSV keeps that row. No such rule covers a month, so a month's CSV leaves it out, and then only its Total column is sure to add down. To make the two alike, either extend rule 13 to months, or exempt the short CSV from it.
+None.
 
 ## What must always hold
 1. Every row adds across exactly, in whole cents: the companies plus the removals make the total.
@@ -20,6 +20,7 @@
 14. A period has no table while any of its months is incomplete, and a final period never changes.
 15. Each figure that a CSV shows with `?zeros=hide` is the same as in the full CSV.
 16. Without `zeros=hide`, a CSV has every row, and is the same byte for byte whatever else is in the query.
+17. In every CSV, short or full, each row adds across and each column adds down to its profit.
 
 ## Other rules
 - Any company can head a report. Its group is itself, and each company of which members together hold more than 50% in that month. A company held at 50% or less is an outsider.
@@ -41,7 +42,7 @@
 - A line keeps its effect on profit under any heading, so income that's mapped to an expense heading lowers that expense.
 - A statement has a row for every heading: income first, and then by code. Its columns are the head, and then the members by code.
 - In the CSV's first column, a name that a spreadsheet would convert, such as 007, gets a ' before it, whether it's a heading's or a seller's. In other columns, only a name that could run as a formula does.
-- `?zeros=hide` leaves a heading out of a month's CSV if its Total is 0.00, and out of a period's if all of its cells for the period are. Each row is judged by itself, so a period keeps two rows that cancel each other. No other row or column is ever left out.
+- `?zeros=hide` leaves a heading out of a CSV only if all of its cells in that CSV are 0.00. Each row is judged by itself, so two rows that cancel each other both stay. No other row or column is ever left out.
 - A `zeros` that has a bad value or is given twice gets 400, even if the head is unknown or the report is incomplete.
 - Each group is finalized separately, and that locks its members' submissions for the month.
 - If finalizing keeps conflicting with other writes, they wait while it tries again alone. For the largest group that's about 10 s.

@@ -59,9 +59,9 @@ A statement has a row for every heading. For a shorter CSV of a month or a perio
     api GET '/groups/hq/statements/2027-01/csv?zeros=hide'
     api GET '/groups/hq/periods/2027-01/2027-03/csv?zeros=hide'
 
-That leaves out each heading whose Total is 0.00. The subtotals, the profit, the owners' rows, every column and the unmatched trade all stay. `?zeros=show` is the default, and any other value is 400.
+That leaves out each heading whose cells are all 0.00. The subtotals, the profit, the owners' rows, every column and the unmatched trade all stay. `?zeros=show` is the default, and any other value is 400.
 
-A heading can have a Total of 0.00 and still have figures in other columns, as when it's only used for trade between members. A period keeps that row, since its columns must add down. A month leaves it out, so its companies' and removals' cells may then not add down to their subtotals.
+A heading can have a Total of 0.00 and still have figures in other columns, as when it's only used for trade between members. That row stays, so that every column adds down.
 
 ## Routes
 
@@ -156,8 +156,8 @@ These rules are about adding up the months' statements. That the right statement
 
 These rules are about choosing a statement's rows. That a download uses the right statement and the query's `zeros`, that it's rightly titled Draft or Final, and what its cells say are only tested.
 - Every entry of `unmatched_trade` is chosen once and in order, and no other is.
-- Every heading's row is chosen, unchanged and in order, unless zeros are hidden. Then a month leaves out just those whose Total is zero, and a period just those whose cells are all zero.
-- Hiding zeros doesn't change what the income rows or the expense rows add up to in a month's Total column, or in any column of a period. A month's other columns may no longer add down.
+- Every heading's row is chosen, unchanged and in order, unless zeros are hidden. Then just those whose cells are all zero are left out.
+- Hiding zeros doesn't change what the income rows or the expense rows add up to, in any column of a month or a period.
 
 ## What's checked at run time
 
@@ -172,7 +172,7 @@ These rules are about choosing a statement's rows. That a download uses the righ
 - The order of rows, of the columns after the head's, and of the lists, and that nothing is listed twice.
 - That a final statement, `missing` and the refusal of large books reach the reply as they are, and that the routes refuse nothing else that's valid.
 - That a withdrawal deletes just that submission and its lines, which are then missing, and that it never succeeds along with a finalization that it races.
-- The text of the JSON and the CSV, and that both show the same unmatched trade. That each line of a short CSV is the same as in the full one.
+- The text of the JSON and the CSV, and that both show the same unmatched trade. That each line of a short CSV is the same as in the full one, and that the cells of both add across and down.
 - That a draft's fingerprint changes with its statement, and that a misspelled or misplaced one is refused.
 - That a period reads each month from `first` to `last`, as of one moment, and adds up those months' own statements. That its columns add down to their profit, and that a final period never changes.
 - A period's names, the `months` of its report and of its columns, and that it isn't called `incomplete` or `draft` without cause.

@@ -7,7 +7,7 @@ import ./terms { Code, Currency, Kind, Name }
 import ./totals { Totals }
 import ./trades { Trade }
 
-// Whether the headings that come to zero have rows.
+// Whether the headings whose cells are all zero have rows.
 pub type Zeros = show | hide
 
 pub data Options { zeros: Zeros = :show }
@@ -33,18 +33,10 @@ pub fn of(statement: Statement, title: Str, zeros: Zeros) -> csv.Writer {
     statement.unmatched_trade.get(write_trade.calls.size) == some(trade)
   }
 
-  // A heading's row is only left out on request, and then exactly if its total is zero.
-  claim before write(_, contents) {
-    if zeros == :show {
-      contents.rows == statement.rows
-    } else {
-      contents.rows == statement.rows.filter(row => row.figures.total.units != 0)
-    }
-  }
-
+  claim before write(_, contents) { are_rows_asked_for(contents.rows, statement.rows, zeros) }
   claim before write(_, contents) { keeps_all_money(contents.rows, statement.rows) }
 
-  rows = statement.rows.filter(row => zeros == :show or row.figures.total != 0)
+  rows = rows_to_show(statement.rows, zeros)
   write(title, Contents {
     currency: statement.currency,
     names: Map.of(statement.columns, column => (column.code, column.name)),
@@ -64,19 +56,10 @@ pub fn of_period(statement: Totals, title: Str, zeros: Zeros) -> csv.Writer {
     statement.unmatched_trade.get(write_trade.calls.size) == some(trade)
   }
 
-  // A heading's row is only left out on request, and then exactly if all of its cells are zero.
-  claim before write(_, contents) {
-    if zeros == :show {
-      contents.rows == statement.rows
-    } else {
-      contents.rows == statement.rows.filter(row => has_figure(row.figures))
-    }
-  }
-
+  claim before write(_, contents) { are_rows_asked_for(contents.rows, statement.rows, zeros) }
   claim before write(_, contents) { keeps_all_money(contents.rows, statement.rows) }
 
-  // A period's columns have to add down, so a total of zero isn't enough to leave a row out.
-  rows = statement.rows.filter(row => zeros == :show or not row.figures.is_zero())
+  rows = rows_to_show(statement.rows, zeros)
   write(title, Contents {
     currency: statement.currency,
     names: Map.of(statement.columns, column => (column.code, column.name)),
@@ -88,6 +71,16 @@ pub fn of_period(statement: Totals, title: Str, zeros: Zeros) -> csv.Writer {
     owners: statement.owners,
     unmatched_trade: statement.unmatched_trade,
   })
+}
+
+// Every column has to add down, so a total of zero isn't enough to leave a row out.
+fn rows_to_show(rows: [HeadingRow], zeros: Zeros) -> List<HeadingRow> {
+  rows.filter(row => zeros == :show or not row.figures.is_zero())
+}
+
+// A heading's row is only left out on request, and then exactly if all of its cells are zero.
+spec fn are_rows_asked_for(shown: [HeadingRow], rows: [HeadingRow], zeros: Zeros) -> Bool {
+  if zeros == :show { shown == rows } else { shown == rows.filter(row => has_figure(row.figures)) }
 }
 
 spec fn has_figure(figures: Figures) -> Bool {

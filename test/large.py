@@ -75,5 +75,5 @@ with server() as process:
     assert timed("GET", f"{path}/csv", 200).count("\r\n") == csv_rows
     assert slowed(process, "POST", f"{path}/finalize", 201)["statement"] == draft
     assert timed("GET", f"{path}/csv", 200).count("\r\n") == csv_rows
-    # Sales to members fill every heading, but only the first heading has a total.
-    assert timed("GET", f"{path}/csv?zeros=hide", 200).count("\r\n") == csv_rows - 499
+    # Sales to members fill every heading, so there's no row to leave out.
+    assert timed("GET", f"{path}/csv?zeros=hide", 200).count("\r\n") == csv_rows

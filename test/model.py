@@ -114,7 +114,7 @@ def check_sums(lines):
 
 
 def check_short_csv(path, is_period):
-    """It's the full CSV's own lines, less the headings that come to zero."""
+    """It's the full CSV's own lines, less the headings whose cells are all zero."""
     full = call("GET", f"{path}/csv", status=200).splitlines(keepends=True)
     short = call("GET", f"{path}/csv?zeros=hide", status=200).splitlines(keepends=True)
     check_sums(full)
@@ -127,7 +127,7 @@ def check_short_csv(path, is_period):
             continue
         has_figures = set(cells) != {"0.00"}
         zero_rows[is_period, has_figures] += 1
-        if is_period and has_figures:
+        if has_figures:
             expected.append(line)
     assert short == expected + full[end:], (path, short, full)
 
