@@ -7,8 +7,8 @@ import server/test_db
 import ./database
 import ./main
 import ./scenes {
-  add_accountant, add_company, add_headings, admin, map, set, set_owner, submit, test_keys,
-  with_server,
+  add_accountant, add_company, add_headings, admin, hq_figures, map, set, set_owner, submit,
+  test_keys, uk_figures, with_first_month, with_server,
 }
 
 with scenarios, Keys, keys.KeyChecks = test_keys()
@@ -386,5 +386,88 @@ test "a fingerprint that's misspelled or misplaced finalizes nothing" {
 
     // Some clients send an empty object with every POST.
     expect admin().post("{path}?fingerprint={latest}", `{}`).status() == 201
+  })
+}
+
+// ## Finalizing with unmatched trade
+
+fn book_purchase(amount: Str) {
+  set("/companies/hq/submissions/2027-01", hq_figures.replace("250", amount))
+}
+
+fn expect_review_needed() {
+  draft = admin().get(january).body
+  refusal = finalize_january()
+  expect refusal.status() == 409 and refusal.text_at("code") == "unmatched_trade"
+  expect refusal.text_at("error")
+    == "This draft lists unmatched trade. Review it, and send its fingerprint to finalize it."
+  expect admin().get(january).body == draft
+}
+
+test "a forgotten counterparty isn't finalized unseen, and can still be corrected" {
+  with_first_month(() => {
+    set("/companies/uk/submissions/2027-01", uk_figures.replace(`,"counterparty":"hq"`, ""))
+    expect_review_needed()
+
+    set("/companies/uk/submissions/2027-01", uk_figures)
+    final = finalize_january()
+    expect final.status() == 201 and final.json_at("statement.profit.total") == "850.00"
+  })
+}
+
+test "unmatched trade is finalized with the latest draft's fingerprint, and a repeat needs none" {
+  with_first_month(() => {
+    path = "{january}/finalize?fingerprint="
+    book_purchase("2500")
+    expect_review_needed()
+    stale = admin().get(january).text_at("fingerprint")
+
+    book_purchase("240")
+    for wrong in [stale, ""] {
+      refusal = admin().post(path + wrong, "")
+      expect refusal.status() == 409 and refusal.text_at("code") == "draft_changed"
+    }
+
+    final = admin().post(path + admin().get(january).text_at("fingerprint"), "")
+    expect final.status() == 201
+    expect final.json_at("statement.owners")
+      == `{"companies":[760.00,80.00],"removals":-8.00,"total":832.00}`
+    again = finalize_january()
+    expect again.status() == 200 and again.body == final.body
+  })
+}
+
+test "a cent of unmatched trade needs a review, but not in an incomplete month or another group" {
+  with_first_month(() => {
+    book_purchase("249.99")
+    expect_review_needed()
+
+    expect admin().delete("/rates/2027-01/GBP/EUR").status() == 204
+    refusal = finalize_january()
+    expect refusal.status() == 409 and refusal.body == admin().get(january).body
+    expect refusal.json_at("missing.rates") == `["GBP"]`
+    expect finalize_january("uk").status() == 201
+  })
+}
+
+test "a typo that races with finalizing is refused, or else stops it" {
+  with_first_month(() => {
+    delay = each(-30ms, -3ms, 0ms, 1ms, 3ms, 30ms)
+    replies = tasks.map_index(2, at => if at == 0 {
+      wait(max(-delay, 0ms))
+      finalize_january()
+    } else {
+      wait(max(delay, 0ms))
+      admin().put("/companies/hq/submissions/2027-01", hq_figures.replace("250", "2500"))
+    })
+
+    (finalized, submitted) = (replies[0], replies[1])
+    if submitted.status() == 204 {
+      expect finalized.status() == 409 and finalized.text_at("code") == "unmatched_trade"
+      expect admin().get(january).text_at("status") == "draft"
+    } else {
+      expect submitted.text_at("code") == "month_is_final" and finalized.status() == 201
+      expect row_at(january, "unmatched_trade") == "[]"
+    }
   })
 }
