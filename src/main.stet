@@ -37,6 +37,11 @@ claim before finals.save(_, _, head, month, statement) inside db.change {
   }
 }
 
+// Nor does any route make unmatched trade final, unless it was given that statement's fingerprint.
+claim before finals.save(_, _, _, _, statement) inside db.change {
+  statement.unmatched_trade.is_empty() or statements.was_reviewed(statement)
+}
+
 // The most that working out one statement may take.
 const statement_time = 30s
 

@@ -100,6 +100,12 @@ fn Reviewed.check(self, statement: Statement) {
   }
 }
 
+pub spec fn was_reviewed(statement: Statement) -> Bool {
+  any Reviewed.check(reviewed, _) returned _ {
+    reviewed.fingerprint == some(fingerprint_of(statement))
+  }
+}
+
 data NoFields is Json {}
 
 // The library ignores a query's unknown names, and a body that no handler reads. A fingerprint that

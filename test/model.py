@@ -159,6 +159,18 @@ def fill_month(month):
     return stakes, rates, mappings, lines
 
 
+def finalize(path):
+    """A draft needs its fingerprint exactly if it lists unmatched trade, and a refusal changes nothing."""
+    draft, query = call("GET", path, status=200), ""
+    if draft["statement"]["unmatched_trade"]:
+        assert call("POST", f"{path}/finalize", status=409)["code"] == "unmatched_trade", path
+        assert call("GET", path, status=200) == draft, path
+        query = f"?fingerprint={draft['fingerprint']}"
+    final = call("POST", f"{path}/finalize{query}", status=201)
+    assert call("POST", f"{path}/finalize", status=200) == final, path
+    return final
+
+
 def check_month(month):
     stakes, rates, mappings, lines = fill_month(month)
     finals = {}
@@ -167,7 +179,7 @@ def check_month(month):
         expected, unmatched = expected_statement(head, stakes, rates, mappings, lines)
         check_unmatched(path, unmatched)
         check_short_csv(path, is_period=False)
-        finals[path] = call("POST", f"{path}/finalize", status=201)
+        finals[path] = finalize(path)
         check_unmatched(path, unmatched)
         check_short_csv(path, is_period=False)
         assert table_of(finals[path]["statement"]) == expected, (path, finals[path], expected)
@@ -234,7 +246,7 @@ def check_periods(months):
             call("PUT", f"/headings/{code}", dict(name=f"{code} in {month}", kind=rng.choice(["income", "expense"])))
         fill_month(month)
         for head in rng.sample(list(COMPANIES), 3):
-            call("POST", f"/groups/{head}/statements/{month}/finalize", status=201)
+            finalize(f"/groups/{head}/statements/{month}")
         call("DELETE", f"/headings/only-{month}")
     for head in COMPANIES:
         for first in range(len(months)):
