@@ -21,10 +21,11 @@ None.
 15. Each figure that a CSV shows with `?zeros=hide` is the same as in the full CSV.
 16. Without `zeros=hide`, a CSV has every row, and is the same byte for byte whatever else is in the query.
 17. In every CSV, short or full, each row adds across and each column adds down to its profit.
+18. A statement with unmatched trade is never finalized without its own fingerprint.
 
 ## Other rules
 - Any company can head a report. Its group is itself, and each company of which members together hold more than 50% in that month. A company held at 50% or less is an outsider.
-- Both sides of a trade between members are removed in full, so the total has only trade with outsiders. A difference between them is listed in the JSON and the CSV, and doesn't stop a month from being finalized.
+- Both sides of a trade between members are removed in full, so the total has only trade with outsiders. A difference between them is listed in the JSON and the CSV, and even a cent of it means that finalizing needs the draft's fingerprint.
 - Minority owners share in their company's own profit, trade with members included, and losses too. Where a sale's two sides differ, the difference is taken from the seller's profit first, so nobody has a share of profit that the group didn't make. Two members' opposite differences cancel before that, as they do when both book a rebate as income, or a recharge as an expense.
 - A final month can't be reopened. A correction goes in a later month.
 - A final subgroup doesn't fix rates, mappings or shares for its parent.

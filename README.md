@@ -80,7 +80,7 @@ Each needs a bearer token, apart from `GET /healthz`. A controller may call them
 | `DELETE`* `/companies/:company/submissions/:month` | Withdraws it, as if it had never been sent. It's 404 if there's none, and 409 `month_is_final` if any final statement includes it. Sending no lines doesn't withdraw a month |
 | `GET /groups/:head/statements/:month` | The report on the group that any company heads, in that company's currency |
 | `GET /groups/:head/statements/:month/csv` | Its table and any unmatched trade, or 409 if it's incomplete. It takes `?zeros=hide` |
-| `POST /groups/:head/statements/:month/finalize` | The final report, with 201, or 200 for a repeat. It's 409 if it's incomplete, or if you pass a draft's `?fingerprint=` and the statement has changed since. Any other name in the query, or a body other than `{}`, gets 400 |
+| `POST /groups/:head/statements/:month/finalize` | The final report, with 201, or 200 for a repeat. It's 409 if it's incomplete, or if you pass a draft's `?fingerprint=` and the statement has changed since (`draft_changed`). A draft that lists unmatched trade needs its fingerprint, and is 409 `unmatched_trade` without one. Any other name in the query, or a body other than `{}`, gets 400 |
 | `GET /groups/:head/periods/:first/:last` | The report on 1 to 12 months, both ends included. A longer or reversed period is 400 `bad_period`. It's 422 `too_large` if any month is, or if it would show a figure over 10^16 in size |
 | `GET /groups/:head/periods/:first/:last/csv` | Its table and any unmatched trade, or 409 if it's incomplete. It takes `?zeros=hide` |
 
@@ -94,6 +94,10 @@ If there's unmatched trade, the CSV lists it below the table, after an empty row
 | Unmatched trade: seller | Buyer | Sold | Bought | Difference |
 |-|-|-:|-:|-:|
 | Acme Ltd | Acme SA | 250.00 | 240.00 | 10.00 |
+
+The service can't tell who is right. Have the wrong side resubmit, or review the draft and finalize it with the `fingerprint` from its report:
+
+    api POST "/groups/hq/statements/2027-01/finalize?fingerprint=$FINGERPRINT"
 
 A period's report has `months`, which lists each `{month, status}`, with `missing` if that month is incomplete. Its own `status` is `incomplete` if any month's is, and then it has no `statement`. Otherwise it's `final` if every month is, or else `draft`. It has no fingerprint, and isn't finalized itself. Its statement has a month's shape, but each column is `{code, name, currency, months}`, with a `{month, rate, percent_owned}` for each month as a member.
 
@@ -138,6 +142,7 @@ The proofs cover working out a statement from a group's books: its members, with
 **Finalizing**
 - On any route, a statement is only finalized from complete books of that group and month, which were read in the same transaction.
 - The route finalizes only the group and month in its path. If it's given a fingerprint, it only saves a statement that has that fingerprint. That a changed statement gets another fingerprint is only tested.
+- On any route, a statement that lists unmatched trade is only finalized with that statement's fingerprint. That other drafts need none is only tested.
 - If the books are complete and the month isn't final yet, it saves their statement or fails with an error.
 
 **Withdrawing**

@@ -74,6 +74,11 @@ pub fn submit(company: Str, currency: Str, lines: [Str]) -> Reply {
   admin().put("/companies/{company}/submissions/2027-01", body)
 }
 
+// Finalizes the draft at a report's path with its fingerprint, which unmatched trade needs.
+pub fn finalize_reviewed(report: Str) -> Reply {
+  admin().post("{report}/finalize?fingerprint={admin().get(report).text_at("fingerprint")}", "")
+}
+
 // ## README.md's first month
 
 pub const hq_figures: Str = `{"currency":"EUR","lines":[{"kind":"income","heading":"Ventes","amount":1000},{"kind":"expense","heading":"Achats","amount":250,"counterparty":"uk"}]}`

@@ -2,8 +2,8 @@ import json
 import keys
 import server/scenarios
 import ./scenes {
-  add_accountant, admin, hq_figures, map, set, set_owner, submit, test_keys, uk_figures,
-  with_first_month,
+  add_accountant, admin, finalize_reviewed, hq_figures, map, set, set_owner, submit, test_keys,
+  uk_figures, with_first_month,
 }
 import ./terms { Amount, Line, LocalHeading }
 
@@ -53,7 +53,7 @@ test "the CSV lists unmatched trade, and a final one keeps its own entries and n
     ]
     expect downloaded()[7..] == ending
 
-    finalize()
+    expect finalize_reviewed(january).status() == 201
     set("/companies/uk", `{"name":"Acme UK","currency":"GBP"}`)
     set("/rates/2027-01/GBP/EUR", `{"rate":1.2}`)  // The two would agree at this rate.
     expect downloaded()[7..] == ending

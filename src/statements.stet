@@ -90,7 +90,8 @@ fn download(
   sheets.download("{head}-{month}.csv", sheet)
 }
 
-// Finalizing can't be undone, so a controller may say which draft they reviewed.
+// Finalizing can't be undone, so a controller may say which draft they reviewed. They have to if it
+// lists unmatched trade.
 data Reviewed { fingerprint: Text? }
 Reviewed is http.Query { null_is_none = false }
 
@@ -164,6 +165,14 @@ fn finalize(
   match take consolidate(books.load(edit tx, controller, head, month)) {
     :incomplete(missing) => reply(409, :incomplete(Incomplete { missing }))
     :complete(statement) => {
+      // Only a person can tell which side of a disagreement is right.
+      if reviewed.fingerprint is none and not statement.unmatched_trade.is_empty() {
+        fail error.conflict(
+          "This draft lists unmatched trade. Review it, and send its fingerprint to finalize it.",
+          code: "unmatched_trade",
+        )
+      }
+
       reviewed.check(statement)
       reply(201, :final(finals.save(edit tx, controller, head, month, statement)))
     }

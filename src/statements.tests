@@ -7,8 +7,8 @@ import server/test_db
 import ./database
 import ./main
 import ./scenes {
-  add_accountant, add_company, add_headings, admin, hq_figures, map, set, set_owner, submit,
-  test_keys, uk_figures, with_first_month, with_server,
+  add_accountant, add_company, add_headings, admin, finalize_reviewed, hq_figures, map, set,
+  set_owner, submit, test_keys, uk_figures, with_first_month, with_server,
 }
 
 with scenarios, Keys, keys.KeyChecks = test_keys()
@@ -156,7 +156,7 @@ test "a month can't be finalized until its submissions, rates and mappings are a
     expect finalize_january().json_at("missing")
       == `{"submissions":["other"],"rates":["USD"],"mappings":[]}`
 
-    expect submit("other", "USD", ["Fees 10"]).status() == 204
+    expect submit("other", "USD", ["Fees 10", "Bought 11.11 uk"]).status() == 204
     set("/rates/2027-01/USD/EUR", `{"rate":0.9}`)
     expect finalize_january().status() == 409
     expect admin().get(january).text_at("missing.mappings.0.heading") == "Fees"
@@ -192,7 +192,7 @@ test "finalizing a subgroup locks only its own members, for that month" {
     expect submit("uk", "GBP", []).status() == 409 and submit("hq", "EUR", []).status() == 204
     set("/companies/uk/submissions/2027-02", `{"currency":"GBP","lines":[]}`)
     expect admin().get(january).text_at("status") == "draft"
-    expect finalize_january().status() == 201
+    expect finalize_reviewed(january).status() == 201
   })
 }
 
@@ -311,7 +311,7 @@ test "a submission that races with finalizing is either in the statement or refu
     statuses = tasks.map_index(3, at => {
       if at > 0 { return finalize_january().status() }
       wait(delay)
-      submit("hq", "EUR", ["Sold 5"]).status()
+      submit("hq", "EUR", ["Sold 5", "Bought 250 uk"]).status()
     })
 
     expect statuses[1..].sorted() == [200, 201]
@@ -428,7 +428,7 @@ test "unmatched trade is finalized with the latest draft's fingerprint, and a re
       expect refusal.status() == 409 and refusal.text_at("code") == "draft_changed"
     }
 
-    final = admin().post(path + admin().get(january).text_at("fingerprint"), "")
+    final = finalize_reviewed(january)
     expect final.status() == 201
     expect final.json_at("statement.owners")
       == `{"companies":[760.00,80.00],"removals":-8.00,"total":832.00}`
@@ -452,7 +452,7 @@ test "a cent of unmatched trade needs a review, but not in an incomplete month o
 
 test "a typo that races with finalizing is refused, or else stops it" {
   with_first_month(() => {
-    delay = each(-30ms, -3ms, 0ms, 1ms, 3ms, 30ms)
+    delay = each(-30ms, 0ms, 10ms, 30ms, 60ms, 100ms, 1s)
     replies = tasks.map_index(2, at => if at == 0 {
       wait(max(-delay, 0ms))
       finalize_january()

@@ -68,12 +68,14 @@ with server() as process:
     assert len(timed("GET", path, 200)["missing"]["mappings"]) == sum(map(len, mappings.values()))
     for code in CODES:
         call("PATCH", f"/companies/{code}/mappings", dict(mappings=mappings[code]))
-    draft = timed("GET", path, 200)["statement"]
+    report = timed("GET", path, 200)
+    draft = report["statement"]
     assert draft["profit"]["total"] == 500 * AMOUNT
     assert len(draft["unmatched_trade"]) == 499 * FULL
     csv_rows = 506 + 2 + 499 * FULL
     assert timed("GET", f"{path}/csv", 200).count("\r\n") == csv_rows
-    assert slowed(process, "POST", f"{path}/finalize", 201)["statement"] == draft
+    assert call("POST", f"{path}/finalize", status=409)["code"] == "unmatched_trade"
+    assert slowed(process, "POST", f"{path}/finalize?fingerprint={report['fingerprint']}", 201)["statement"] == draft
     assert timed("GET", f"{path}/csv", 200).count("\r\n") == csv_rows
     # Sales to members fill every heading, so there's no row to leave out.
     assert timed("GET", f"{path}/csv?zeros=hide", 200).count("\r\n") == csv_rows
