@@ -66,3 +66,22 @@ def server():
     finally:
         process.terminate()
         process.wait()
+
+
+def best_time(path, tries=3):
+    """The quickest of several, since other scripts share the machine."""
+    times = []
+    for _ in range(tries):
+        began = time.monotonic()
+        call("GET", path, status=200)
+        times.append(time.monotonic() - began)
+    return min(times)
+
+
+def analyze(schema="public"):
+    """Updates Postgres's statistics, as it does by itself now and then, and keeps it from doing so again."""
+    command = ["psql", "-Xq", "-v", "ON_ERROR_STOP=1", "-v", f"schema={schema}", os.environ["DATABASE_URL"]]
+    subprocess.run(command, check=True, text=True, input=r"""
+        select format('alter table %I.%I set (autovacuum_enabled = off); analyze %1$I.%2$I', schemaname, tablename)
+        from pg_tables where schemaname = :'schema' \gexec
+        """)
