@@ -69,6 +69,7 @@ pub fn load(edit tx: Tx, controller: Controller, head: Code, month: YearMonth) -
   group = tx.all<Company>("select * from company where code = any({shares.keys()})")
   submitted = Set.of(submitters(edit tx, controller, month))
 
+  allow_slow_plans(edit tx, false)
   var members = List<Member>()
   codes = in_column_order(shares, head)
   for at, code in codes {
@@ -92,6 +93,7 @@ pub fn load(edit tx: Tx, controller: Controller, head: Code, month: YearMonth) -
     )
   }
 
+  allow_slow_plans(edit tx, true)
   currency = members[0].company.currency
   Books {
     currency,
@@ -112,6 +114,17 @@ fn in_column_order(shares: Map<Code, Share>, head: Code) -> List<Code> {
 
 fn submitters(edit tx: Tx, controller: Controller, month: YearMonth) -> List<Code> {
   tx.all<Code>("select company from {access.submissions(controller)} where month = {month}")
+}
+
+// Postgres only updates its statistics once a table has changed by a tenth. Until then it takes a
+// company that has just joined to have one line, and would compare each of its lines with each of
+// its mappings. Without nested loops or table scans, it reads just that company's rows, once each.
+// That would slow down a query with no index to use, so this only surrounds `mapped_lines`.
+fn allow_slow_plans(edit tx: Tx, is_allowed: Bool) {
+  setting: Str? = if is_allowed { none } else { "off" }  // A null is the database's own setting.
+  _ = tx.raw_rows("""
+    select set_config('enable_nestloop', {setting}, true), set_config('enable_seqscan', {setting}, true)
+    """)
 }
 
 data MappedLine is Row { line: Line, group_heading: Code? }
