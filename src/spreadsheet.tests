@@ -333,3 +333,67 @@ test "a short CSV is refused for a bad value, an accountant or a missing submiss
     }
   })
 }
+
+// ## Companies with one name
+
+fn rename(company: Str, name: Str) {
+  currency = if company == "uk" { "GBP" } else { "EUR" }
+  set("/companies/{company}", json.object().put("name", name).put("currency", currency).finish())
+}
+
+// Returns the first row, without its title.
+fn titles_at(report: Str) -> List<Text> {
+  copy csv.rows(admin().get("{report}/csv").body, ',')[0][1..]
+}
+
+test "if two companies have one name, every company in the CSV has its code" {
+  with_first_month(() => {
+    for company in ["hq", "uk"] { rename(company, "Acme") }
+    understate_purchase()
+    for report in [january, just_january] {
+      expect titles_at(report) == ["Acme (hq)", "Acme (uk)", "Removals", "Total"]
+      expect rows_at("{report}/csv")[10..] == ["Acme (uk),Acme (hq),250.00,240.00,10.00"]
+    }
+
+    rename("de", "Acme GmbH")
+    set_owner("de", "2027-01", "hq", 100)
+    expect submit("de", "EUR", []).status() == 204
+    for report in [january, just_january] {
+      expect titles_at(report)[..3] == ["Acme (hq)", "Acme GmbH (de)", "Acme (uk)"]
+      expect admin().get(report).text_at("statement.columns.0.name") == "Acme"
+    }
+
+    expect titles_at("/groups/uk/statements/2027-01") == ["Acme", "Removals", "Total"]
+  })
+}
+
+test "codes go by the names in that CSV, which a final month keeps and a period takes from its last" {
+  with_first_month(() => {
+    rename("uk", "Acme SA")
+    finalize()
+    rename("uk", "Acme Ltd")
+    set("/rates/2027-02/GBP/EUR", `{"rate":1.25}`)
+    set("/companies/hq/submissions/2027-02", hq_figures)
+    set("/companies/uk/submissions/2027-02", uk_figures)
+    for report in [january, just_january] {
+      expect titles_at(report)[..2] == ["Acme SA (hq)", "Acme SA (uk)"]
+    }
+
+    expect titles_at("/groups/hq/periods/2027-01/2027-02")[..2] == ["Acme SA", "Acme Ltd"]
+  })
+}
+
+test "a period shows codes for two companies with one name that were never members together" {
+  with_first_month(() => {
+    rename("de", "Acme Ltd")
+    set_owner("de", "2027-02", "hq", 100)
+    set_owner("uk", "2027-02", "hq", 10)
+    for company in ["hq", "de"] {
+      set("/companies/{company}/submissions/2027-02", `{"currency":"EUR","lines":[]}`)
+    }
+
+    expect titles_at(january)[..2] == ["Acme SA", "Acme Ltd"]
+    expect titles_at("/groups/hq/periods/2027-01/2027-02")[..3]
+      == ["Acme SA (hq)", "Acme Ltd (de)", "Acme Ltd (uk)"]
+  })
+}
