@@ -104,8 +104,17 @@ spec fn column_sum(rows: [HeadingRow], kind: Kind, at: Size) -> Int {
   rows.sum(row => if row.heading.kind == kind { cell_at(row.figures, at) } else { 0 })
 }
 
+// No two companies have the same label.
+spec fn tells_apart(labels: Map<Code, Name>) -> Bool {
+  every code, label in labels {
+    every other, others_label in labels { code == other or label != others_label }
+  }
+}
+
 // The title goes in the top left cell.
 fn write(title: Str, contents: Contents) -> csv.Writer {
+  proved require tells_apart(contents.names)
+
   var sheet = csv.Writer.for_people(',', [:words])
   sheet.write_cell("{title} in {contents.currency}")
   for _, name in contents.names { sheet.write_cell(name) }

@@ -1,6 +1,8 @@
 import json
 import keys
+import time { YearMonth }
 import server/scenarios
+import ./consolidation { Books, Company, Heading, Member }
 import ./scenes {
   add_accountant, admin, finalize_reviewed, hq_figures, map, set, set_owner, submit, test_keys,
   uk_figures, with_first_month,
@@ -396,4 +398,62 @@ test "a period shows codes for two companies with one name that were never membe
     expect titles_at("/groups/hq/periods/2027-01/2027-02")[..3]
       == ["Acme SA (hq)", "Acme Ltd (de)", "Acme Ltd (uk)"]
   })
+}
+
+// These repeat, or look like each other with a code, with the CSV's ' or in another case.
+const awkward_names: List<Name> = [
+  "Acme",
+  "acme",
+  "Acme (c0)",
+  "Acme (c1)",
+  "=1",
+  "'=1",
+  "007",
+  "'007",
+  "é".repeat(100),
+]
+
+// Each company sells to the one before it, who reports nothing. The first sells to the last.
+fn statement_for(names: [Name]) -> Statement {
+  members = List.filled_by(names.size, at => {
+    buyer = "c{(at - 1).floor_mod(names.size)}"
+    Member {
+      company: Company { code: "c{at}", name: names[at], currency: "EUR" },
+      share: 100,
+      lines: [Line { kind: :income, heading: "Sold", amount: 1, counterparty: buyer }],
+      mappings: Map.of_pairs([("Sold", "sales")]),
+    }
+  })
+
+  headings = [Heading { code: "sales", name: "Sales", kind: :income }]
+  books = Books { currency: "EUR", headings, members, rates: Map() }
+  :complete(statement) = consolidation.consolidate(books) else panic("the books are complete")
+  statement
+}
+
+type Picks = List<u8> where 2 <= it.size <= 6
+
+test "every company has its own label in a CSV, and keeps its plain name if they all can" (
+  picks: Picks,
+  is_period: Bool,
+) {
+  names = picks.map(pick => awkward_names[Int(pick) % awkward_names.size])
+  statement = statement_for(names)
+  month = totals.Month { month: YearMonth { year: 2027, month: 1 }, statement }
+  var sheet = if is_period {
+    of_period(totals.add_up([month], "c0"), "Draft", :show)
+  } else {
+    of(statement, "Draft", :show)
+  }
+
+  rows = csv.rows(sheet.take_text(), ',')
+  titles = rows[0][1..1 + names.size]
+  expect Set.of(titles).size == names.size
+
+  labels = titles.map(title => csv.unescape_formula(title))
+  if Set.of(names).size == names.size { expect labels == names }
+  for at, trade in rows.last_items(names.size) {
+    expect csv.unescape_formula(trade[0]) == labels[at]
+    expect csv.unescape_formula(trade[1]) == labels[(at - 1).floor_mod(names.size)]
+  }
 }
