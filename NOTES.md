@@ -22,6 +22,7 @@ None.
 16. Without `zeros=hide`, a CSV has every row, and is the same byte for byte whatever else is in the query.
 17. In every CSV, short or full, each row adds across and each column adds down to its profit.
 18. A statement with unmatched trade is never finalized without its own fingerprint.
+19. No two companies in a CSV have the same label.
 
 ## Other rules
 - Any company can head a report. Its group is itself, and each company of which members together hold more than 50% in that month. A company held at 50% or less is an outsider.
@@ -42,6 +43,7 @@ None.
 - Local headings are matched exactly, and a line of zero needs a mapping too. Mappings aren't dated, so a change reaches every month that isn't final.
 - A line keeps its effect on profit under any heading, so income that's mapped to an expense heading lowers that expense.
 - A statement has a row for every heading: income first, and then by code. Its columns are the head, and then the members by code.
+- Two names are only the same if they match exactly, so Acme and ACME get no codes in a CSV. A final month goes by the names that it saved, and a period by the ones that it shows.
 - In the CSV's first column, a name that a spreadsheet would convert, such as 007, gets a ' before it, whether it's a heading's or a seller's. In other columns, only a name that could run as a formula does.
 - `?zeros=hide` leaves a heading out of a CSV only if all of its cells in that CSV are 0.00. Each row is judged by itself, so two rows that cancel each other both stay. No other row or column is ever left out.
 - A `zeros` that has a bad value or is given twice gets 400, even if the head is unknown or the report is incomplete.

@@ -89,6 +89,8 @@ A report's `status` is `incomplete`, `draft` or `final`. An incomplete one has `
 - `rows`, which has the figures for each heading, and the figures `income`, `expenses`, `profit`, `minority` and `owners`. Figures are `{companies, removals, total}`, with `companies` in the order of `columns`. Expenses are negative, so the table adds down too.
 - `unmatched_trade`, which has `{seller, buyer, sold, bought}` wherever two members disagree.
 
+If any two companies in a CSV have exactly the same name, every company in it is shown with its code, as `Acme (hq)`.
+
 If there's unmatched trade, the CSV lists it below the table, after an empty row. Had Acme SA reported a purchase of 240, it would end with:
 
 | Unmatched trade: seller | Buyer | Sold | Bought | Difference |
@@ -159,10 +161,11 @@ These rules are about adding up the months' statements. That the right statement
 
 **The CSV**
 
-These rules are about choosing a statement's rows. That a download uses the right statement and the query's `zeros`, that it's rightly titled Draft or Final, and what its cells say are only tested.
+These rules are about choosing a statement's rows and labels. That a download uses the right statement and the query's `zeros`, that it's rightly titled Draft or Final, and what its cells say are only tested.
 - Every entry of `unmatched_trade` is chosen once and in order, and no other is.
 - Every heading's row is chosen, unchanged and in order, unless zeros are hidden. Then just those whose cells are all zero are left out.
 - Hiding zeros doesn't change what the income rows or the expense rows add up to, in any column of a month or a period.
+- No two companies get the same label, whatever their names. That a label has the company's name, and has its code just when a name repeats, is only tested.
 
 ## What's checked at run time
 

@@ -13,10 +13,10 @@ pub type Zeros = show | hide
 pub data Options { zeros: Zeros = :show }
 pub Options is http.Query
 
-// What the CSV shows of a month's statement or a period's. `names` is in the order of the columns.
+// What the CSV shows of a month's statement or a period's. `labels` is in the order of the columns.
 type Contents {
   currency: Currency,
-  names: Map<Code, Name>,
+  labels: Map<Code, Text>,
   rows: [HeadingRow],
   income: read Figures,
   expenses: read Figures,
@@ -39,7 +39,7 @@ pub fn of(statement: Statement, title: Str, zeros: Zeros) -> csv.Writer {
   rows = rows_to_show(statement.rows, zeros)
   write(title, Contents {
     currency: statement.currency,
-    names: Map.of(statement.columns, column => (column.code, column.name)),
+    labels: labels_for(Map.of(statement.columns, column => (column.code, column.name))),
     rows,
     income: statement.income,
     expenses: statement.expenses,
@@ -62,7 +62,7 @@ pub fn of_period(statement: Totals, title: Str, zeros: Zeros) -> csv.Writer {
   rows = rows_to_show(statement.rows, zeros)
   write(title, Contents {
     currency: statement.currency,
-    names: Map.of(statement.columns, column => (column.code, column.name)),
+    labels: labels_for(Map.of(statement.columns, column => (column.code, column.name))),
     rows,
     income: statement.income,
     expenses: statement.expenses,
@@ -104,8 +104,59 @@ spec fn column_sum(rows: [HeadingRow], kind: Kind, at: Size) -> Int {
   rows.sum(row => if row.heading.kind == kind { cell_at(row.figures, at) } else { 0 })
 }
 
+// If any name repeats, all get their codes, since a plain name could match another's label.
+fn labels_for(names: Map<Code, Name>) -> Map<Code, Text> {
+  claim tells_apart(result)
+
+  has_repeat = names.any((code, name) => names.any((other, same) => code != other and name == same))
+  var labels = Map<Code, Text>()
+  for code, name in names {
+    invariant every done, label in labels {
+      if has_repeat {
+        ends_with_code(label.bytes, done)
+      } else {
+        names.get(done) is some(own) and own == label
+      }
+    }
+
+    labels[code] = if has_repeat { with_code(name, code) } else { name }
+  }
+
+  prove every code, label in labels {
+    every other, _ in labels {
+      code == other
+        or not (ends_with_code(label.bytes, code) and ends_with_code(label.bytes, other))
+    }
+  } by {
+    ends_with_one_code(label.bytes, code, other)
+  }
+
+  labels
+}
+
+fn with_code(name: Name, code: Code) -> Text {
+  claim ends_with_code(result.bytes, code)
+
+  "{name} ({code})"
+}
+
+spec fn ends_with_code(label: [u8], code: Code) -> Bool {
+  start = label.size - code.size - 1
+  start > 0 and label[start - 1] == '(' and label[start..label.size - 1] == code.bytes
+}
+
+// A code has no parenthesis, so it begins after the label's last one, whatever the name is.
+proof fn ends_with_one_code(label: [u8], code: Code, other: Code) {
+  claim if ends_with_code(label, code) and ends_with_code(label, other) { code == other }
+
+  if ends_with_code(label, code) and ends_with_code(label, other) {
+    if code.size < other.size { prove other.bytes[other.size - code.size - 1] == '(' }
+    if other.size < code.size { prove code.bytes[code.size - other.size - 1] == '(' }
+  }
+}
+
 // No two companies have the same label.
-spec fn tells_apart(labels: Map<Code, Name>) -> Bool {
+spec fn tells_apart(labels: Map<Code, Text>) -> Bool {
   every code, label in labels {
     every other, others_label in labels { code == other or label != others_label }
   }
@@ -113,11 +164,11 @@ spec fn tells_apart(labels: Map<Code, Name>) -> Bool {
 
 // The title goes in the top left cell.
 fn write(title: Str, contents: Contents) -> csv.Writer {
-  proved require tells_apart(contents.names)
+  proved require tells_apart(contents.labels)
 
   var sheet = csv.Writer.for_people(',', [:words])
   sheet.write_cell("{title} in {contents.currency}")
-  for _, name in contents.names { sheet.write_cell(name) }
+  for _, label in contents.labels { sheet.write_cell(label) }
   sheet.write_cell("Removals")
   sheet.write_cell("Total")
   sheet.end_row()
@@ -148,7 +199,7 @@ fn write_row(edit sheet: csv.Writer, label: Str, figures: Figures) {
 }
 
 fn write_unmatched(edit sheet: csv.Writer, contents: Contents) {
-  width = contents.names.size + 3  // with the labels, the removals and the total
+  width = contents.labels.size + 3  // with the labels, the removals and the total
   write_padded(edit sheet, [], width)
   write_padded(
     edit sheet,
@@ -156,14 +207,14 @@ fn write_unmatched(edit sheet: csv.Writer, contents: Contents) {
     width,
   )
 
-  for trade in contents.unmatched_trade { write_trade(edit sheet, trade, contents.names, width) }
+  for trade in contents.unmatched_trade { write_trade(edit sheet, trade, contents.labels, width) }
 }
 
-fn write_trade(edit sheet: csv.Writer, trade: Trade, names: Map<Code, Name>, width: Int) {
+fn write_trade(edit sheet: csv.Writer, trade: Trade, labels: Map<Code, Text>, width: Int) {
   Trade { seller, buyer, sold, bought } = trade
   write_padded(
     edit sheet,
-    [names[seller], names[buyer], sold.text(), bought.text(), (sold - bought).text()],
+    [labels[seller], labels[buyer], sold.text(), bought.text(), (sold - bought).text()],
     width,
   )
 }
