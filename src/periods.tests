@@ -3,7 +3,8 @@ import keys
 import tasks
 import server/scenarios { Reply, anonymous, kill, set_peer, start, wait }
 import ./scenes {
-  add_accountant, admin, hq_figures, map, set, set_owner, test_keys, uk_figures, with_first_month,
+  add_accountant, admin, finalize_reviewed, hq_figures, map, set, set_owner, test_keys, uk_figures,
+  with_first_month,
 }
 
 with scenarios, Keys, keys.KeyChecks = test_keys()
@@ -365,7 +366,14 @@ test "a period's CSV lists its unmatched trade, and no name in it is a formula" 
     book_purchases_late()
     expect downloaded()[8..] == [
       ["", "", "", "", "", ""],
-      ["Unmatched trade: seller", "Buyer", "Sold", "Bought", "Difference", ""],
+      [
+        "Unmatched trade: seller",
+        "Buyer",
+        "Sold in months that differ",
+        "Bought in months that differ",
+        "Difference",
+        "",
+      ],
       ["Acme Ltd", "Acme SA", "750.00", "740.00", "10.00", ""],
     ]
 
@@ -375,6 +383,30 @@ test "a period's CSV lists its unmatched trade, and no name in it is a formula" 
     rows = downloaded()
     expect rows[0][1..4] == ["'@Acme", "Acme GmbH", "'=1+1"] and rows[1][0] == "'+A1"
     expect rows[10][..2] == ["'=1+1", "'@Acme"]
+  })
+}
+
+test "a period's CSV says that Sold and Bought leave out the months that agree" {
+  with_quarter(() => {
+    set("/rates/2027-02/GBP/EUR", `{"rate":1.25}`)
+    if each(false, true) {
+      finalize("2027-01")
+      expect finalize_reviewed("/groups/hq/statements/2027-02").status() == 201
+    }
+
+    trade: List<Text> = ["Acme Ltd", "Acme SA", "250.00", "240.00", "10.00"]
+    expect csv.rows(admin().get("/groups/hq/periods/2027-01/2027-02/csv").body, ',')[9..] == [
+      [
+        "Unmatched trade: seller",
+        "Buyer",
+        "Sold in months that differ",
+        "Bought in months that differ",
+        "Difference",
+      ],
+      trade,
+    ]
+    expect csv.rows(admin().get("/groups/hq/statements/2027-02/csv").body, ',')[9..]
+      == [["Unmatched trade: seller", "Buyer", "Sold", "Bought", "Difference"], trade]
   })
 }
 
