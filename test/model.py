@@ -98,6 +98,37 @@ def check_unmatched(path, expected):
     assert rows[len(HEADINGS) + 6:] == padded, (path, rows, padded)
 
 
+def booked(company, kind, other, month, statement):
+    """What a company's own books say of its trade with another, if both were members that month."""
+    rates = {column["code"]: Fraction(column["rate"]) for column in statement["columns"]}
+    if company not in rates or other not in rates:
+        return 0
+    lines = call("GET", f"/companies/{company}/submissions/{month}", status=200)["lines"]
+    return sum(to_cent(Fraction(line["amount"]) * rates[company])
+               for line in lines if (line["kind"], line.get("counterparty")) == (kind, other))
+
+
+def check_trade_titles(path, statements):
+    """Each figure of a CSV's unmatched trade is what its title says, going by the companies' books."""
+    statement = call("GET", path, status=200)["statement"]
+    trades = statement["unmatched_trade"]
+    if not trades:
+        return
+    titles, *rows = list(csv.reader(call("GET", f"{path}/csv", status=200).splitlines()))[-len(trades) - 1:]
+    for trade, row in zip(trades, rows):
+        seller, buyer = trade["seller"], trade["buyer"]
+        months = [(booked(seller, "income", buyer, *month), booked(buyer, "expense", seller, *month))
+                  for month in statements.items()]
+        meanings = {
+            "Sold": sum(sold for sold, _ in months),
+            "Bought": sum(bought for _, bought in months),
+            "Sold in months that differ": sum(sold for sold, bought in months if sold != bought),
+            "Bought in months that differ": sum(bought for sold, bought in months if sold != bought),
+            "Difference": sum(sold - bought for sold, bought in months),
+        }
+        assert list(map(Fraction, row[2:5])) == [meanings[title] for title in titles[2:5]], (path, titles, row)
+
+
 def check_sums(lines):
     """Any CSV's rows add across, and its columns add down to their subtotals and their profit."""
     rows = list(csv.reader(lines))
@@ -141,13 +172,22 @@ def random_lines(company):
             for kind, heading, other in dict.fromkeys(keys)]
 
 
+def add_agreed_trade(lines):
+    """Random lines almost never agree. So in some months, two companies' only trade is one matching sale."""
+    if rng.random() < 0.3:
+        for company, kind, other in [("a", "income", "d"), ("d", "expense", "a")]:
+            agreed = dict(kind=kind, heading=LOCAL_HEADINGS[0], counterparty=other, amount=Decimal(100))
+            lines[company] = [line for line in lines[company] if line["counterparty"] != other] + [agreed]
+
+
 def fill_month(month):
-    stakes, mappings, lines, rates = {}, {}, {}, {}
+    stakes, mappings, rates = {}, {}, {}
+    lines = {company: random_lines(company) for company in COMPANIES}
+    add_agreed_trade(lines)
     for company, currency in COMPANIES.items():
         percents = rng.choice([["100"], ["75"], ["50"], ["66.67"], ["30", "30"], ["55", "12.5"], []])
         stakes[company] = dict(zip(rng.sample(list(stakes), len(stakes)), map(Decimal, percents)))
         mappings[company] = {local: rng.choice(list(HEADINGS)) for local in LOCAL_HEADINGS}
-        lines[company] = random_lines(company)
         owners = [dict(owner=owner, percent=percent) for owner, percent in stakes[company].items()]
         call("PUT", f"/companies/{company}/owners/{month}", dict(owners=owners))
         call("PATCH", f"/companies/{company}/mappings", dict(mappings=mappings[company]))
@@ -180,6 +220,7 @@ def check_month(month):
         check_unmatched(path, unmatched)
         check_short_csv(path, is_period=False)
         finals[path] = finalize(path)
+        check_trade_titles(path, {month: finals[path]["statement"]})
         check_unmatched(path, unmatched)
         check_short_csv(path, is_period=False)
         assert table_of(finals[path]["statement"]) == expected, (path, finals[path], expected)
@@ -234,6 +275,7 @@ def check_period(head, months):
         if sold != bought:
             unmatched.append(dict(seller=seller, buyer=buyer, sold=sold, bought=bought))
     assert found["unmatched_trade"] == unmatched, (head, months)
+    check_trade_titles(path, statements)
     check_short_csv(path, is_period=True)
 
 
