@@ -101,7 +101,7 @@ The service can't tell who is right. Have the wrong side resubmit, or review the
 
     api POST "/groups/hq/statements/2027-01/finalize?fingerprint=$FINGERPRINT"
 
-A period's report has `months`, which lists each `{month, status}`, with `missing` if that month is incomplete. Its own `status` is `incomplete` if any month's is, and then it has no `statement`. Otherwise it's `final` if every month is, or else `draft`. It has no fingerprint, and isn't finalized itself. Its statement has a month's shape, but each column is `{code, name, currency, months}`, with a `{month, rate, percent_owned}` for each month as a member.
+A period's report has `months`, which lists each `{month, status}`, with `missing` if that month is incomplete. Its own `status` is `incomplete` if any month's is, and then it has no `statement`. Otherwise it's `final` if every month is, or else `draft`. It has no fingerprint, and isn't finalized itself. Its statement has a month's shape, but each column is `{code, name, currency, months}`, with a `{month, rate, percent_owned}` for each month as a member. Its unmatched trade only adds up the months in which the two sides differ, so its CSV has the titles `Sold in months that differ` and `Bought in months that differ`.
 
 ## Before you rely on it
 

@@ -24,6 +24,8 @@ type Contents {
   minority: read Figures,
   owners: read Figures,
   unmatched_trade: [Trade],
+  sold_title: Str,
+  bought_title: Str,
 }
 
 pub fn of(statement: Statement, title: Str, zeros: Zeros) -> csv.Writer {
@@ -47,6 +49,8 @@ pub fn of(statement: Statement, title: Str, zeros: Zeros) -> csv.Writer {
     minority: statement.minority,
     owners: statement.owners,
     unmatched_trade: statement.unmatched_trade,
+    sold_title: "Sold",
+    bought_title: "Bought",
   })
 }
 
@@ -70,6 +74,10 @@ pub fn of_period(statement: Totals, title: Str, zeros: Zeros) -> csv.Writer {
     minority: statement.minority,
     owners: statement.owners,
     unmatched_trade: statement.unmatched_trade,
+
+    // A month in which two members agree adds nothing to these, so they aren't their whole trade.
+    sold_title: "Sold in months that differ",
+    bought_title: "Bought in months that differ",
   })
 }
 
@@ -203,7 +211,7 @@ fn write_unmatched(edit sheet: csv.Writer, contents: Contents) {
   write_padded(edit sheet, [], width)
   write_padded(
     edit sheet,
-    ["Unmatched trade: seller", "Buyer", "Sold", "Bought", "Difference"],
+    ["Unmatched trade: seller", "Buyer", contents.sold_title, contents.bought_title, "Difference"],
     width,
   )
 
