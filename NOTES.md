@@ -48,7 +48,7 @@ None.
 - `?zeros=hide` leaves a heading out of a CSV only if all of its cells in that CSV are 0.00. Each row is judged by itself, so two rows that cancel each other both stay. No other row or column is ever left out.
 - A `zeros` that has a bad value or is given twice gets 400, even if the head is unknown or the report is incomplete.
 - Each group is finalized separately, and that locks its members' submissions for the month.
-- If finalizing keeps conflicting with other writes, they wait while it tries again alone. For the largest group that's about 10 s.
+- If finalizing keeps conflicting with other writes, they wait while it tries again alone. For the largest group that's about 10 s. Beside other finalizations, it may still get 503.
 - A period counts each month as the same head's report shows it, all as of one moment. Nothing is translated, shared or rounded again, and reading it locks nothing.
 - A period's columns and rows are those that any of its months has, each named as in the last such month. Headings are matched by code and kind.
 - A period's unmatched trade adds up only the months that list that seller and buyer, and leaves them out if the sums agree.

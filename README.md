@@ -110,6 +110,11 @@ A period's report has `months`, which lists each `{month, status}`, with `missin
 - A company's currency can't change while it has a submission. To correct it, withdraw them all first.
 - Amounts have two places in every currency, so 1.125 KWD is refused.
 - An accountant may submit any month. One that's sent by mistake counts as submitted until it's withdrawn.
+- A wrong date on a company's owners leaves it out of the group, with no warning. Check the columns before you finalize.
+- A submission replaces the whole month, whoever sent the last one, and no copy of that is kept.
+- A trade that neither side marks with a `counterparty` isn't removed, and isn't listed as unmatched. Income and expenses are then both too large.
+- A period shows a reused heading code under its latest name, even for the figures of earlier, final months.
+- Finalizing may get 503 while other finalizations are running. It's safe to send again.
 
 ## What's proved
 
