@@ -149,7 +149,7 @@ The proofs cover working out a statement from a group's books: its members, with
 **Finalizing**
 - On any route, a statement is only finalized from complete books of that group and month, which were read in the same transaction.
 - The route finalizes only the group and month in its path. If it's given a fingerprint, it only saves a statement that has that fingerprint. That a changed statement gets another fingerprint is only tested.
-- On any route, a statement that lists unmatched trade is only finalized with that statement's fingerprint. That other drafts need none is only tested.
+- If it's given none, it saves no statement that lists unmatched trade. Nor can another route, without checking a fingerprint against that statement. That other drafts need none is only tested.
 - If the books are complete and the month isn't final yet, it saves their statement or fails with an error.
 
 **Withdrawing**

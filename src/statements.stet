@@ -142,7 +142,11 @@ fn finalize(
   claim before finals.save(_, _, saved_head, saved_month, statement) {
     (saved_head, saved_month) == (head, month)
       and refuse_unread_input returned _
-      and if reviewed.fingerprint is some(expected) { expected == fingerprint_of(statement) }
+      and if reviewed.fingerprint is some(expected) {
+        expected == fingerprint_of(statement)
+      } else {
+        statement.unmatched_trade.is_empty()
+      }
   }
 
   // Unless the month is final already, its books are read, and they're saved if they're complete.
