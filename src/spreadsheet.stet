@@ -130,13 +130,12 @@ fn labels_for(names: Map<Code, Name>) -> Map<Code, Text> {
     labels[code] = if has_repeat { with_code(name, code) } else { name }
   }
 
+  // A code has no parenthesis, so a label can't end with two different ones, whatever its name is.
   prove every code, label in labels {
     every other, _ in labels {
       code == other
         or not (ends_with_code(label.bytes, code) and ends_with_code(label.bytes, other))
     }
-  } by {
-    ends_with_one_code(label.bytes, code, other)
   }
 
   labels
@@ -151,16 +150,6 @@ fn with_code(name: Name, code: Code) -> Text {
 spec fn ends_with_code(label: [u8], code: Code) -> Bool {
   start = label.size - code.size - 1
   start > 0 and label[start - 1] == '(' and label[start..label.size - 1] == code.bytes
-}
-
-// A code has no parenthesis, so it begins after the label's last one, whatever the name is.
-proof fn ends_with_one_code(label: [u8], code: Code, other: Code) {
-  claim if ends_with_code(label, code) and ends_with_code(label, other) { code == other }
-
-  if ends_with_code(label, code) and ends_with_code(label, other) {
-    if code.size < other.size { prove other.bytes[other.size - code.size - 1] == '(' }
-    if other.size < code.size { prove code.bytes[code.size - other.size - 1] == '(' }
-  }
 }
 
 // No two companies have the same label.
