@@ -5,7 +5,6 @@ slow/joining.sh sets SIZE, for 90 companies before they join.
 """
 import os
 import sys
-from concurrent import futures
 
 sys.dont_write_bytecode = True
 from client import Encoded, analyze, best_time, call, encode, server
@@ -21,9 +20,8 @@ def add_company(code, owner):
     if owner:
         call("PUT", f"/companies/{code}/owners/2027-01", dict(owners=[dict(owner=owner, percent=80)]))
     call("PATCH", f"/companies/{code}/mappings", dict(mappings=dict.fromkeys(LOCAL_HEADINGS, "sales")))
-    paths = [f"/companies/{code}/submissions/2027-{month:02}" for month in range(1, 13)]
-    with futures.ThreadPoolExecutor(3) as pool:
-        list(pool.map(lambda path: call("PUT", path, SUBMISSION), paths))
+    for month in range(1, 13):
+        call("PUT", f"/companies/{code}/submissions/2027-{month:02}", SUBMISSION)
 
 
 with server():
