@@ -94,6 +94,9 @@ pub fn load(edit tx: Tx, controller: Controller, head: Code, month: YearMonth) -
   }
 
   allow_slow_plans(edit tx, true)
+
+  // The loop has listed each of the group's members once.
+  prove lists(members, shares) and members.all_distinct(member => member.company.code)
   currency = members[0].company.currency
   Books {
     currency,
