@@ -193,6 +193,6 @@ These rules are about choosing a statement's rows and labels. That a download us
 
 The tests include races, crashes, writes that go straight to the database, generated requests, and a model in exact fractions that's compared with the running server. The largest group that the quotas allow has a million lines. Its statement took about 10 s, in slow/largest.sh, and each request for it that's running needs about 1.5 GB. Finalizing it holds one core for about a second, in which `/healthz` may give 503. If all 500 of its members disagree with each other, its CSV is up to 610 MB, and takes 5 s more.
 
-A period works out each month that isn't final, one after another, while other requests are still answered. A year of 50 companies with 2,000 lines a month took 4 to 8 s, in test/year.py. A year of the largest group, with no month final and all of its members disagreeing, took 80 to 90 s and about 2 GB, in slow/largest_year.sh. A period is stopped with an error after 10 minutes, or at 3 GB.
+A period works out each month that isn't final, one after another, while other requests are still answered. A year of 50 companies with 2,000 lines a month took 4 to 8 s, in test/year.py. A year of the largest group, with no month final and all of its members disagreeing, took 90 to 110 s and about 2 GB, in slow/largest_year.sh. A period is stopped with an error after 10 minutes, or at 3 GB.
 
 A report's time follows its members' lines and mappings, however recently they joined, and the database needs no `analyze` by hand. Just after eight companies joined 90, each with 2,000 lines a month, a year of all 98 took about 8 s, and a year of the eight took under 1 s, in slow/joining.sh. test/growth.py tries other histories. Both need `psql`.
