@@ -56,7 +56,7 @@ def server(schema=None):
     """With a new schema's name, it keeps its tables there, so one script can start afresh several times."""
     url = os.environ["DATABASE_URL"]
     if schema:
-        psql(f"create schema {schema}")
+        psql('create schema :"schema"', schema)
         url += f"{'&' if '?' in url else '?'}schema={schema}"
     process = subprocess.Popen([os.environ["PROGRAM"]], env={**os.environ, "ADMIN_TOKEN": TOKEN, "DATABASE_URL": url})
     try:
@@ -83,55 +83,15 @@ def best_time(path, tries=3):
     return min(times)
 
 
-def psql(script):
-    command = ["psql", "-Xq", "-v", "ON_ERROR_STOP=1", os.environ["DATABASE_URL"]]
+def psql(script, schema):
+    """The script can use the schema's name as :'schema' for a string, or as :"schema" for an identifier."""
+    command = ["psql", "-Xq", "-v", "ON_ERROR_STOP=1", "-v", f"schema={schema}", os.environ["DATABASE_URL"]]
     subprocess.run(command, input=script, text=True, check=True)
 
 
 def analyze(schema="public"):
     """Updates Postgres's statistics, as it does by itself now and then, and keeps it from doing so again."""
-    psql(rf"""
-        select format('alter table %I.%I set (autovacuum_enabled = off); analyze %1$I.%2$I', schemaname, tablename)
-        from pg_tables where schemaname = '{schema}' \gexec
-        """)
-
-
-@contextlib.contextmanager
-def server(schema=None):
-    """With a new schema's name, it keeps its tables there, so one script can start afresh several times."""
-    url = os.environ["DATABASE_URL"]
-    if schema:
-        psql(f"create schema {schema}")
-        url += f"{'&' if '?' in url else '?'}schema={schema}"
-    process = subprocess.Popen([os.environ["PROGRAM"]], env={**os.environ, "ADMIN_TOKEN": TOKEN, "DATABASE_URL": url})
-    try:
-        for _ in range(1200):
-            assert process.poll() is None, "the server stopped"
-            try:
-                call("GET", "/healthz", status=200)
-                break
-            except ConnectionRefusedError:
-                time.sleep(0.05)
-        yield process
-    finally:
-        process.terminate()
-        process.wait()
-
-
-def best_time(path, tries=3):
-    """The quickest of several, since other scripts share the machine."""
-    times = []
-    for _ in range(tries):
-        began = time.monotonic()
-        call("GET", path, status=200)
-        times.append(time.monotonic() - began)
-    return min(times)
-
-
-def analyze(schema="public"):
-    """Updates Postgres's statistics, as it does by itself now and then, and keeps it from doing so again."""
-    command = ["psql", "-Xq", "-v", "ON_ERROR_STOP=1", "-v", f"schema={schema}", os.environ["DATABASE_URL"]]
-    subprocess.run(command, check=True, text=True, input=r"""
+    psql(r"""
         select format('alter table %I.%I set (autovacuum_enabled = off); analyze %1$I.%2$I', schemaname, tablename)
         from pg_tables where schemaname = :'schema' \gexec
-        """)
+        """, schema)
