@@ -3,12 +3,12 @@
 report takes about as long as it does once the statistics are fresh.
 """
 import itertools
-import os
 import sys
 from decimal import Decimal
 
 sys.dont_write_bytecode = True
-from client import Encoded, analyze, best_time, call, encode, server
+from client import analyze, best_time, server
+from groups import accounts, add_company, add_sales_heading, check_pace, sales_under
 
 # Each is a group's companies, each one's owners, and its lines in a month.
 SHAPES = dict(tiny=(2, 1, 1), busy=(6, 1, 2000), wide=(60, 20, 1))
@@ -19,20 +19,16 @@ def add_group(prefix, shape):
     """Returns the path of its report."""
     companies, owners, lines = SHAPES[shape]
     codes = [f"{prefix}-{shape}-{at:03}" for at in range(companies)]
-    headings = [f"Account {at:04}" for at in range(lines)]
-    body = Encoded(encode(dict(currency="EUR", lines=[dict(kind="income", heading=h, amount=1) for h in headings])))
+    headings = accounts(lines)
+    submission = sales_under(headings, 1)
     for at, code in enumerate(codes):
-        stakes = [dict(owner=owner, percent=Decimal("0.1") if n else 80) for n, owner in enumerate(codes[:min(at, owners)])]
-        call("PUT", f"/companies/{code}", dict(name=code, currency="EUR"))
-        call("PUT", f"/companies/{code}/owners/2027-01", dict(owners=stakes))
-        call("PATCH", f"/companies/{code}/mappings", dict(mappings=dict.fromkeys(headings, "sales")))
-        for month in MONTHS:
-            call("PUT", f"/companies/{code}/submissions/{month}", body)
+        stakes = {owner: Decimal("0.1") if n else 80 for n, owner in enumerate(codes[:min(at, owners)])}
+        add_company(code, stakes, headings, submission, MONTHS)
     return f"/groups/{codes[0]}/periods/{MONTHS[0]}/{MONTHS[-1]}"
 
 
 def check_history(schema, old, new):
-    call("PUT", "/headings/sales", dict(name="Sales", kind="income"))
+    add_sales_heading()
     paths = [add_group("old", old)] if old != "nothing" else []
     analyze(schema)
     for path in paths:
@@ -42,9 +38,7 @@ def check_history(schema, old, new):
     stale = [best_time(path) for path in paths]
     analyze(schema)
     for path, took in zip(paths, stale):
-        due = best_time(path)
-        print(f"{new} after {old}, {path}: {took:.2f} s, against {due:.2f} s with fresh statistics")
-        assert took < 4 * due + 0.25, path
+        check_pace(f"{new} after {old}, {path}", took, due=best_time(path))
 
 
 for old, new in itertools.product(["nothing", *SHAPES], ["busy", "wide"]):

@@ -12,6 +12,7 @@ from decimal import Decimal
 
 sys.dont_write_bytecode = True
 from client import call, server, timed
+from groups import csv_row_count
 
 FULL = int(os.environ.get("FULL", 10))
 CODES = [f"{at:040}" for at in reversed(range(500))]  # owners sort last, which is the slowest order
@@ -72,7 +73,7 @@ with server() as process:
     draft = report["statement"]
     assert draft["profit"]["total"] == 500 * AMOUNT
     assert len(draft["unmatched_trade"]) == 499 * FULL
-    csv_rows = 506 + 2 + 499 * FULL
+    csv_rows = csv_row_count(headings=500, unmatched_trades=499 * FULL)
     assert timed("GET", f"{path}/csv", 200).count("\r\n") == csv_rows
     assert call("POST", f"{path}/finalize", status=409)["code"] == "unmatched_trade"
     assert slowed(process, "POST", f"{path}/finalize?fingerprint={report['fingerprint']}", 201)["statement"] == draft

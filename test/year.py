@@ -10,6 +10,7 @@ from decimal import Decimal
 
 sys.dont_write_bytecode = True
 from client import Encoded, call, encode, server, timed
+from groups import csv_row_count
 
 SIZE, PREFIX = (500, "💶" * 96) if "LARGEST" in os.environ else (50, "Account ")
 HEADINGS = [f"{at:040}" for at in range(500)]
@@ -55,6 +56,7 @@ with server():
     assert statement["profit"]["companies"] == [12 * 2000 * AMOUNT] * SIZE
     assert statement["profit"]["total"] == 12 * SIZE * AMOUNT
     assert len(statement["unmatched_trade"]) == SIZE * (SIZE - 1)
+    csv_rows = csv_row_count(len(HEADINGS), unmatched_trades=SIZE * (SIZE - 1))
     # Sales to members fill every heading, so a period has no row to leave out.
     for query in ["", "?zeros=hide"]:
-        assert while_writing(f"{path}/csv{query}").count("\r\n") == 506 + 2 + SIZE * (SIZE - 1)
+        assert while_writing(f"{path}/csv{query}").count("\r\n") == csv_rows
