@@ -5,7 +5,8 @@ import server/scenarios { Reply, TestClient, anonymous }
 import server/test_db
 import server/two_worlds
 import ./scenes {
-  add_accountant, add_company, add_headings, admin, map, set, set_owner, test_keys, with_server,
+  add_accountant, add_company, add_headings, admin, fingerprint_at, map, post_finalize, report_for,
+  set, set_owner, test_keys, with_server,
 }
 
 with scenarios, Keys, keys.KeyChecks = test_keys()
@@ -33,9 +34,8 @@ fn set_up_company(name: Str) -> Customer {
   _ = accountant.get("/rates/2027-01")
   _ = admin().get("/groups/{name}/statements/2027-01")
   _ = admin().get("/groups/{name}/periods/2026-12/2027-02")
-  december = "/groups/{name}/statements/2026-12"
-  reviewed = admin().get(december).text_at("fingerprint")
-  expect admin().post("{december}/finalize?fingerprint={reviewed}", "").status() == 201
+  december_report = report_for("2026-12", name)
+  expect post_finalize(december_report, fingerprint_at(december_report)).status() == 201
 
   // Only a company or a heading that nothing refers to can be deleted.
   add_company("spare")

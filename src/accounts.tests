@@ -69,9 +69,9 @@ test "a token that's been replaced can't finish a submission" {
   with_server(() => {
     add_company("uk")
     thief = add_accountant("ann", ["uk"])
-    january = "/companies/uk/submissions/2027-01"
+    submission = "/companies/uk/submissions/2027-01"
     replacement = ("POST", "/accounts/ann/token", "")
-    expect put_across(thief, january, `{"currency":"EUR","lines":[]}`, replacement) == 401
-    expect admin().get(january).status() == 404
+    expect put_across(thief, submission, `{"currency":"EUR","lines":[]}`, replacement) == 401
+    expect admin().get(submission).status() == 404
   })
 }

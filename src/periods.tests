@@ -3,8 +3,8 @@ import keys
 import tasks
 import server/scenarios { Reply, anonymous, kill, set_peer, start, wait }
 import ./scenes {
-  add_accountant, admin, finalize_reviewed, hq_figures, map, set, set_owner, test_keys, uk_figures,
-  with_first_month,
+  add_accountant, admin, fingerprint_at, hq_figures, map, post_finalize, report_for, set, set_owner,
+  set_purchase, test_keys, uk_figures, with_first_month,
 }
 
 with scenarios, Keys, keys.KeyChecks = test_keys()
@@ -14,10 +14,6 @@ const first_quarter: List<Text> = ["2027-01", "2027-02", "2027-03"]
 
 const de_figures: Str =
   `{"currency":"EUR","lines":[{"kind":"income","heading":"Umsatz","amount":100}]}`
-
-fn set_purchase(month: Str, amount: Str) {
-  set("/companies/hq/submissions/{month}", hq_figures.replace("250", amount))
-}
 
 // In March, hq buys de and sells a part of uk.
 fn with_quarter(scene: fn()) {
@@ -40,10 +36,6 @@ fn with_quarter(scene: fn()) {
 }
 
 fn get_period(first: Str, last: Str) -> Reply { admin().get("/groups/hq/periods/{first}/{last}") }
-
-fn finalize(month: Str, head: Str = "hq") {
-  expect admin().post("/groups/{head}/statements/{month}/finalize", "").status() == 201
-}
 
 fn delete(path: Str) { expect admin().delete(path).status() == 204 }
 
@@ -68,11 +60,14 @@ test "a period is incomplete if any month is, and says what each one lacks" {
 
 test "a period is final once its own head has finalized every month" {
   with_quarter(() => {
-    for month in first_quarter { finalize(month, "uk") }
+    for month in first_quarter {
+      expect post_finalize(report_for(month, "uk")).status() == 201
+    }
+
     expect listed(admin().get(quarter), "months", "status") == ["draft", "draft", "draft"]
     for month in first_quarter {
       expect admin().get(quarter).text_at("status") == "draft"
-      finalize(month)
+      expect post_finalize(report_for(month)).status() == 201
     }
 
     expect admin().get(quarter).text_at("status") == "final"
@@ -172,10 +167,7 @@ test "a sale is only removed in the months when both parties were members" {
     purchase = `,{"kind":"expense","heading":"Achats","amount":100,"counterparty":"de"}]`
     for (month, from_uk) in [("2027-01", "250"), ("2027-02", "240"), ("2027-03", "260")] {
       set("/companies/de/submissions/{month}", sale)
-      set(
-        "/companies/hq/submissions/{month}",
-        hq_figures.replace("250", from_uk).replace("]", purchase),
-      )
+      set("/companies/hq/submissions/{month}", hq_figures(from_uk).replace("]", purchase))
     }
 
     reply = admin().get(quarter)
@@ -198,7 +190,7 @@ test "a company that has left keeps its column, for the months before it left" {
 
 test "a final month counts as it was saved, and a company has its name from its last month" {
   with_quarter(() => {
-    finalize("2027-01")
+    expect post_finalize(report_for("2027-01")).status() == 201
     set("/rates/2027-01/GBP/EUR", `{"rate":2}`)
     set("/companies/uk", `{"name":"Acme UK","currency":"GBP"}`)
     reply = admin().get(quarter)
@@ -207,16 +199,16 @@ test "a final month counts as it was saved, and a company has its name from its 
     expect_quarter_figures(reply)
     expect reply.text_at("statement.columns.2.name") == "Acme UK"
 
-    january = get_period("2027-01", "2027-01")
-    expect january.text_at("status") == "final"
-    expect january.text_at("statement.columns.1.name") == "Acme Ltd"
-    expect january.json_at("statement.owners.total") == "830.00"
+    to_january = get_period("2027-01", "2027-01")
+    expect to_january.text_at("status") == "final"
+    expect to_january.text_at("statement.columns.1.name") == "Acme Ltd"
+    expect to_january.json_at("statement.owners.total") == "830.00"
   })
 }
 
 test "nothing that follows changes a final period" {
   with_quarter(() => {
-    for month in first_quarter { finalize(month) }
+    for month in first_quarter { expect post_finalize(report_for(month)).status() == 201 }
     saved = admin().get(quarter)
     expect_quarter_figures(saved)
 
@@ -234,7 +226,7 @@ test "nothing that follows changes a final period" {
 
 test "a heading that has changed its kind has a row for each" {
   with_quarter(() => {
-    finalize("2027-01")
+    expect post_finalize(report_for("2027-01")).status() == 201
     set("/headings/costs", `{"name":"Recharges","kind":"income"}`)
     reply = get_period("2027-01", "2027-02")
     expect listed(reply, "statement.columns", "code") == ["hq", "uk"]
@@ -249,7 +241,7 @@ test "a heading that has changed its kind has a row for each" {
 
 test "a deleted heading keeps its row, and names come from the last month even if they're older" {
   with_quarter(() => {
-    finalize("2027-02")
+    expect post_finalize(report_for("2027-02")).status() == 201
     set("/headings/sales", `{"name":"Turnover","kind":"income"}`)
     set("/headings/bills", `{"name":"Bills","kind":"expense"}`)
     set("/companies/uk", `{"name":"Acme UK","currency":"GBP"}`)
@@ -356,7 +348,7 @@ test "a period's CSV is laid out as a month's is" {
       .header("content-disposition")
       .contains(`"hq-2027-01-to-2027-03.csv"`)
 
-    for month in first_quarter { finalize(month) }
+    for month in first_quarter { expect post_finalize(report_for(month)).status() == 201 }
     expect downloaded()[0][0] == "Final for 2027-01 to 2027-03 in EUR"
   })
 }
@@ -390,8 +382,9 @@ test "a period's CSV says that Sold and Bought leave out the months that agree" 
   with_quarter(() => {
     set("/rates/2027-02/GBP/EUR", `{"rate":1.25}`)
     if each(false, true) {
-      finalize("2027-01")
-      expect finalize_reviewed("/groups/hq/statements/2027-02").status() == 201
+      expect post_finalize(report_for("2027-01")).status() == 201
+      february_report = report_for("2027-02")
+      expect post_finalize(february_report, fingerprint_at(february_report)).status() == 201
     }
 
     trade: List<Text> = ["Acme Ltd", "Acme SA", "250.00", "240.00", "10.00"]

@@ -74,15 +74,41 @@ pub fn submit(company: Str, currency: Str, lines: [Str]) -> Reply {
   admin().put("/companies/{company}/submissions/2027-01", body)
 }
 
-// Finalizes the draft at a report's path with its fingerprint, which unmatched trade needs.
-pub fn finalize_reviewed(report: Str) -> Reply {
-  admin().post("{report}/finalize?fingerprint={admin().get(report).text_at("fingerprint")}", "")
+// ## Reports
+
+pub const january_report: Str = "/groups/hq/statements/2027-01"
+
+pub fn report_for(month: Str, head: Str = "hq") -> Text { "/groups/{head}/statements/{month}" }
+
+pub fn fingerprint_at(report: Str) -> Text { admin().get(report).text_at("fingerprint") }
+
+pub fn post_finalize(report: Str, fingerprint: Str? = none) -> Reply {
+  query = if fingerprint is some(given) { "?fingerprint={given}" } else { "" }
+  admin().post("{report}/finalize{query}", "")
 }
 
 // ## README.md's first month
 
-pub const hq_figures: Str = `{"currency":"EUR","lines":[{"kind":"income","heading":"Ventes","amount":1000},{"kind":"expense","heading":"Achats","amount":250,"counterparty":"uk"}]}`
+// In January, uk's side of the purchase is 250 euros.
+pub fn hq_figures(purchase: Str = "250") -> Text {
+  `{"currency":"EUR","lines":[{"kind":"income","heading":"Ventes","amount":1000},`
+    + `{"kind":"expense","heading":"Achats","amount":`
+    + purchase
+    + `,"counterparty":"uk"}]}`
+}
+
 pub const uk_figures: Str = `{"currency":"GBP","lines":[{"kind":"income","heading":"Turnover","amount":200,"counterparty":"hq"},{"kind":"expense","heading":"Wages","amount":120}]}`
+
+pub fn set_purchase(month: Str, amount: Str) {
+  set("/companies/hq/submissions/{month}", hq_figures(amount))
+}
+
+// Gives a month January's rate and lines.
+pub fn fill_month(month: Str) {
+  set("/rates/{month}/GBP/EUR", `{"rate":1.25}`)
+  set("/companies/hq/submissions/{month}", hq_figures())
+  set("/companies/uk/submissions/{month}", uk_figures)
+}
 
 // The scene starts just before the month is finalized.
 pub fn with_first_month(scene: fn()) {
@@ -93,9 +119,7 @@ pub fn with_first_month(scene: fn()) {
     add_headings()
     map("hq", `{"Ventes":"sales","Achats":"costs"}`)
     map("uk", `{"Turnover":"sales","Wages":"costs"}`)
-    set("/rates/2027-01/GBP/EUR", `{"rate":1.25}`)
-    set("/companies/hq/submissions/2027-01", hq_figures)
-    set("/companies/uk/submissions/2027-01", uk_figures)
+    fill_month("2027-01")
     scene()
   })
 }

@@ -4,18 +4,12 @@ import time { YearMonth }
 import server/scenarios
 import ./consolidation { Books, Company, Heading, Member }
 import ./scenes {
-  add_accountant, admin, finalize_reviewed, hq_figures, map, set, set_owner, submit, test_keys,
-  uk_figures, with_first_month,
+  add_accountant, admin, fill_month, fingerprint_at, hq_figures, january_report, map, post_finalize,
+  set, set_owner, set_purchase, submit, test_keys, uk_figures, with_first_month,
 }
 import ./terms { Amount, Line, LocalHeading }
 
 with scenarios, Keys, keys.KeyChecks = test_keys()
-
-const january: Str = "/groups/hq/statements/2027-01"
-
-fn finalize() {
-  expect admin().post("{january}/finalize", "").status() == 201
-}
 
 test "with no unmatched trade, the CSV is just the table" {
   with_first_month(() => {
@@ -30,22 +24,18 @@ test "with no unmatched trade, the CSV is just the table" {
       `Profit for the group's owners,750.00,80.00,0.00,830.00`,
     ]
     rest = lines.join("\r\n")
-    expect admin().get("{january}/csv").body == "\u{feff}Draft{rest}\r\n"
-    finalize()
-    expect admin().get("{january}/csv").body == "\u{feff}Final{rest}\r\n"
+    expect admin().get("{january_report}/csv").body == "\u{feff}Draft{rest}\r\n"
+    expect post_finalize(january_report).status() == 201
+    expect admin().get("{january_report}/csv").body == "\u{feff}Final{rest}\r\n"
   })
 }
 
-fn downloaded() -> List<List<Text>> { csv.rows(admin().get("{january}/csv").body, ',') }
-
-fn understate_purchase() {
-  set("/companies/hq/submissions/2027-01", hq_figures.replace("250", "240"))
-}
+fn downloaded() -> List<List<Text>> { csv.rows(admin().get("{january_report}/csv").body, ',') }
 
 test "the CSV lists unmatched trade, and a final one keeps its own entries and names" {
   with_first_month(() => {
-    understate_purchase()
-    expect admin().get(january).json_at("statement.unmatched_trade")
+    set_purchase("2027-01", "240")
+    expect admin().get(january_report).json_at("statement.unmatched_trade")
       == `[{"seller":"uk","buyer":"hq","sold":250.00,"bought":240.00}]`
     ending: List<List<Text>> = [
       ["Profit for the group's owners", "760.00", "80.00", "-8.00", "832.00"],
@@ -55,7 +45,7 @@ test "the CSV lists unmatched trade, and a final one keeps its own entries and n
     ]
     expect downloaded()[7..] == ending
 
-    expect finalize_reviewed(january).status() == 201
+    expect post_finalize(january_report, fingerprint_at(january_report)).status() == 201
     set("/companies/uk", `{"name":"Acme UK","currency":"GBP"}`)
     set("/rates/2027-01/GBP/EUR", `{"rate":1.2}`)  // The two would agree at this rate.
     expect downloaded()[7..] == ending
@@ -68,7 +58,7 @@ test "the CSV's unmatched trade is in the JSON's order, and as wide as the table
     set_owner("de", "2027-01", "hq", 100)
     map("de", `{"Bought":"costs"}`)
     expect submit("de", "EUR", ["Bought 30 hq"]).status() == 204
-    understate_purchase()
+    set_purchase("2027-01", "240")
 
     rows = downloaded()
     expect rows.all(row => row.size == 6)
@@ -85,7 +75,7 @@ test "no seller's or buyer's name is a formula in the CSV" {
   with_first_month(() => {
     set("/companies/uk", `{"name":"=1+1","currency":"GBP"}`)
     set("/companies/hq", `{"name":"@Acme, \"SA\"","currency":"EUR"}`)
-    understate_purchase()
+    set_purchase("2027-01", "240")
 
     rows = downloaded()
     expect rows[0][1..3] == [`'@Acme, "SA"`, "'=1+1"]
@@ -123,7 +113,7 @@ fn line(kind: Kind, heading: LocalHeading, amount: Amount, counterparty: Code? =
 
 // Submits a company's figures from the first month, with more lines.
 fn add_lines(company: Str, month: Str, lines: [Text]) {
-  figures = if company == "hq" { hq_figures } else { uk_figures }
+  figures = if company == "hq" { hq_figures() } else { uk_figures }
   set(
     "/companies/{company}/submissions/{month}",
     figures.trim_suffix("]}") + "," + lines.join(",") + "]}",
@@ -147,18 +137,18 @@ test "zeros=hide leaves out the unused headings, and nothing else in the query d
     var full = titles + first_month_rows
     full.insert(1, "Grants,0.00,0.00,0.00,0.00")
     full.insert(5, "Legal,0.00,0.00,0.00,0.00")
-    expect rows_at("{january}/csv") == full
+    expect rows_at("{january_report}/csv") == full
     expect rows_at("{just_january}/csv")[1..] == full[1..]
     for query in [
       "zeros=show", "other=1", "Zeros=hide", "other=1&other=2", "other=%ff", "%zz", "&",
     ] {
-      for report in [january, just_january] {
+      for report in [january_report, just_january] {
         expect admin().get("{report}/csv?{query}").body == admin().get("{report}/csv").body
       }
     }
 
-    expect admin().get(january).int_at("statement.rows.size") == 4
-    expect admin().get("{january}?zeros=hide").body == admin().get(january).body
+    expect admin().get(january_report).int_at("statement.rows.size") == 4
+    expect admin().get("{january_report}?zeros=hide").body == admin().get(january_report).body
   })
 }
 
@@ -193,7 +183,7 @@ test "the subtotals, the profit and the owners' rows stay when they're zero" {
 
 test "the short CSV ends with the same unmatched trade" {
   with_spare_headings(() => {
-    understate_purchase()
+    set_purchase("2027-01", "240")
     rows = rows_at(short_january)
     expect not has_row(rows, "Grants") and not has_row(rows, "Legal")
     expect rows.has("Costs,-240.00,-150.00,240.00,-150.00")
@@ -202,26 +192,25 @@ test "the short CSV ends with the same unmatched trade" {
       "Unmatched trade: seller,Buyer,Sold,Bought,Difference",
       "Acme Ltd,Acme SA,250.00,240.00,10.00",
     ]
-    expect rows[8..] == rows_at("{january}/csv")[10..]
+    expect rows[8..] == rows_at("{january_report}/csv")[10..]
   })
 }
 
 test "a final statement's short CSV goes by the figures that were saved" {
   with_spare_headings(() => {
-    finalize()
+    expect post_finalize(january_report).status() == 201
     map("hq", `{"Achats":"legal"}`)
     rows = rows_at(short_january)
     expect rows[0] == "Final for 2027-01 in EUR,Acme SA,Acme Ltd,Removals,Total"
     expect rows[1..] == first_month_rows
-    expect rows_at("{january}/csv").size == 10
+    expect rows_at("{january_report}/csv").size == 10
     expect rows_at("{just_january}/csv?zeros=hide")[1..] == first_month_rows
   })
 }
 
 test "a period's short CSV goes by its own figures, whatever its months show" {
   with_spare_headings(() => {
-    set("/rates/2027-02/GBP/EUR", `{"rate":1.25}`)
-    set("/companies/uk/submissions/2027-02", uk_figures)
+    fill_month("2027-02")
     add_lines("hq", "2027-01", [line(:expense, "Avocats", 40)])
     add_lines("hq", "2027-02", [line(:expense, "Avocats", -40)])
     expect rows_at(short_january).has("Legal,-40.00,0.00,0.00,-40.00")
@@ -250,7 +239,7 @@ fn recharge_advice() {
 test "a month's short CSV keeps a recharge, though its total is zero" {
   with_spare_headings(() => {
     recharge_advice()
-    expect rows_at("{january}/csv").has("Legal,100.00,-100.00,0.00,0.00")
+    expect rows_at("{january_report}/csv").has("Legal,100.00,-100.00,0.00,0.00")
     expect rows_at(short_january).has("Legal,100.00,-100.00,0.00,0.00")
   })
 }
@@ -263,7 +252,7 @@ test "a month's short CSV shows a fee between members, as the period of that mon
     map("uk", `{"Fees":"fees_paid"}`)
     add_lines("hq", "2027-01", [line(:income, "Honoraires", 100, "uk")])
     add_lines("uk", "2027-01", [line(:expense, "Fees", 80, "hq")])
-    if each(false, true) { finalize() }
+    if each(false, true) { expect post_finalize(january_report).status() == 201 }
 
     rows = rows_at(short_january)
     expect rows[1..7] == [
@@ -313,7 +302,7 @@ test "a period's short CSV keeps a row that its columns need to add down" {
 test "a short CSV is refused for a bad value, an accountant or a missing submission" {
   with_spare_headings(() => {
     ann = add_accountant("ann", ["hq"])
-    for report in [january, just_january] {
+    for report in [january_report, just_january] {
       for query in [
         "zeros=yes", "zeros=HIDE", "zeros=", "zeros", "zeros=hide&zeros=yes", "zeros=%ff",
       ] {
@@ -327,7 +316,7 @@ test "a short CSV is refused for a bad value, an accountant or a missing submiss
     }
 
     expect admin().delete("/companies/uk/submissions/2027-01").status() == 204
-    for report in [january, just_january] {
+    for report in [january_report, just_january] {
       refusal = admin().get("{report}/csv?zeros=hide")
       expect refusal.status() == 409 and refusal.body == admin().get(report).body
       expect refusal.contains(`"submissions":["uk"]`)
@@ -351,8 +340,8 @@ fn titles_at(report: Str) -> List<Text> {
 test "if two companies have one name, every company in the CSV has its code" {
   with_first_month(() => {
     for company in ["hq", "uk"] { rename(company, "Acme") }
-    understate_purchase()
-    for report in [january, just_january] {
+    set_purchase("2027-01", "240")
+    for report in [january_report, just_january] {
       expect titles_at(report) == ["Acme (hq)", "Acme (uk)", "Removals", "Total"]
       expect rows_at("{report}/csv")[10..] == ["Acme (uk),Acme (hq),250.00,240.00,10.00"]
     }
@@ -360,7 +349,7 @@ test "if two companies have one name, every company in the CSV has its code" {
     rename("de", "Acme GmbH")
     set_owner("de", "2027-01", "hq", 100)
     expect submit("de", "EUR", []).status() == 204
-    for report in [january, just_january] {
+    for report in [january_report, just_january] {
       expect titles_at(report)[..3] == ["Acme (hq)", "Acme GmbH (de)", "Acme (uk)"]
       expect admin().get(report).text_at("statement.columns.0.name") == "Acme"
     }
@@ -372,12 +361,10 @@ test "if two companies have one name, every company in the CSV has its code" {
 test "codes go by the names in that CSV, which a final month keeps and a period takes from its last" {
   with_first_month(() => {
     rename("uk", "Acme SA")
-    finalize()
+    expect post_finalize(january_report).status() == 201
     rename("uk", "Acme Ltd")
-    set("/rates/2027-02/GBP/EUR", `{"rate":1.25}`)
-    set("/companies/hq/submissions/2027-02", hq_figures)
-    set("/companies/uk/submissions/2027-02", uk_figures)
-    for report in [january, just_january] {
+    fill_month("2027-02")
+    for report in [january_report, just_january] {
       expect titles_at(report)[..2] == ["Acme SA (hq)", "Acme SA (uk)"]
     }
 
@@ -394,7 +381,7 @@ test "a period shows codes for two companies with one name that were never membe
       set("/companies/{company}/submissions/2027-02", `{"currency":"EUR","lines":[]}`)
     }
 
-    expect titles_at(january)[..2] == ["Acme SA", "Acme Ltd"]
+    expect titles_at(january_report)[..2] == ["Acme SA", "Acme Ltd"]
     expect titles_at("/groups/hq/periods/2027-01/2027-02")[..3]
       == ["Acme SA (hq)", "Acme Ltd (de)", "Acme Ltd (uk)"]
   })

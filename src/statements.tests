@@ -7,13 +7,12 @@ import server/test_db
 import ./database
 import ./main
 import ./scenes {
-  add_accountant, add_company, add_headings, admin, finalize_reviewed, hq_figures, map, set,
-  set_owner, submit, test_keys, uk_figures, with_first_month, with_server,
+  add_accountant, add_company, add_headings, admin, fingerprint_at, hq_figures, january_report, map,
+  post_finalize, report_for, set, set_owner, set_purchase, submit, test_keys, uk_figures,
+  with_first_month, with_server,
 }
 
 with scenarios, Keys, keys.KeyChecks = test_keys()
-
-const january: Str = "/groups/hq/statements/2027-01"
 
 // hq owns 80% of uk, which owns 75% of shop. uk sells to both, and to an outsider.
 fn with_group(scene: fn()) {
@@ -40,7 +39,7 @@ fn row_at(path: Str, row: Str) -> Text { admin().get(path).json_at("statement.{r
 
 test "the table has a column for each company, the removals and the total" {
   with_group(() => {
-    reply = admin().get(january)
+    reply = admin().get(january_report)
     expect reply.text_at("status") == "draft" and reply.text_at("statement.currency") == "EUR"
     expect reply.json_at("statement.columns.1")
       == `{"code":"shop","name":"shop","currency":"GBP","rate":1.2500000000,"percent_owned":"60"}`
@@ -76,18 +75,18 @@ test "a company is an outsider until it's bought, and once it's sold" {
       == `["hq","uk"]`
     set("/companies/uk/owners/2027-02", `{"owners":[]}`)
     expect admin().get("/groups/hq/statements/2027-02").json_at("missing.submissions") == `["hq"]`
-    expect admin().get(january).int_at("statement.columns.size") == 3
+    expect admin().get(january_report).int_at("statement.columns.size") == 3
   })
 }
 
 test "a difference between seller and buyer is listed, and isn't anyone's profit" {
   with_group(() => {
     expect submit("hq", "EUR", ["Sold 1000", "Bought 200 uk"]).status() == 204
-    expect row_at(january, "unmatched_trade")
+    expect row_at(january_report, "unmatched_trade")
       == `[{"seller":"uk","buyer":"hq","sold":250.00,"bought":200.00}]`
-    expect row_at(january, "profit")
+    expect row_at(january_report, "profit")
       == `{"companies":[800.00,75.00,160.00],"removals":-50.00,"total":985.00}`
-    expect row_at(january, "minority")
+    expect row_at(january_report, "minority")
       == `{"companies":[0.00,-30.00,-32.00],"removals":10.00,"total":-52.00}`
   })
 }
@@ -99,7 +98,7 @@ test "no other month's rate, reverse rate or other company's mapping stands in f
     set("/rates/2027-01/EUR/GBP", `{"rate":0.8}`)
     set("/rates/2027-01/GBP/USD", `{"rate":1.3}`)
     map("shop", `{"Sold":null}`)
-    expect admin().get(january).body
+    expect admin().get(january_report).body
       == `{"status":"incomplete","missing":{"submissions":[],"rates":["GBP"],"mappings":[{"company":"shop","heading":"Sold"}]}}`
   })
 }
@@ -108,13 +107,14 @@ test "figures that are too large are refused" {
   with_group(() => {
     set("/rates/2027-01/GBP/EUR", `{"rate":100000000}`)
     expect submit("shop", "GBP", ["Sold 999999999999999"]).status() == 204
-    expect admin().get(january).status() == 422 and finalize_january().status() == 422
+    expect admin().get(january_report).status() == 422
+      and post_finalize(january_report).status() == 422
   })
 }
 
 test "only a controller sees a statement" {
   with_group(() => {
-    expect add_accountant("ann", ["hq", "uk", "shop"]).get(january).status() == 403
+    expect add_accountant("ann", ["hq", "uk", "shop"]).get(january_report).status() == 403
     expect admin().get("/groups/nowhere/statements/2027-01").status() == 404
   })
 }
@@ -127,7 +127,7 @@ fn downloaded(path: Str) -> List<Text> {
 test "the table can be downloaded as CSV, in which no name is a formula" {
   with_group(() => {
     set("/headings/costs", `{"name":"=1+1","kind":"expense"}`)
-    expect downloaded(january) == [
+    expect downloaded(january_report) == [
       "Draft for 2027-01 in EUR,hq,shop,uk,Removals,Total",
       "Sales,1000.00,125.00,310.00,-300.00,1135.00",
       "Total income,1000.00,125.00,310.00,-300.00,1135.00",
@@ -137,40 +137,36 @@ test "the table can be downloaded as CSV, in which no name is a formula" {
       "Less minority owners,0.00,-30.00,-32.00,0.00,-62.00",
       "Profit for the group's owners,750.00,45.00,128.00,0.00,923.00",
     ]
-    expect finalize_january().status() == 201
-    expect downloaded(january)[0] == "Final for 2027-01 in EUR,hq,shop,uk,Removals,Total"
+    expect post_finalize(january_report).status() == 201
+    expect downloaded(january_report)[0] == "Final for 2027-01 in EUR,hq,shop,uk,Removals,Total"
     expect admin().get("/groups/hq/statements/2027-02/csv").status() == 409
   })
 }
 
 // ## Finalizing
 
-fn finalize_january(head: Str = "hq") -> Reply {
-  admin().post("/groups/{head}/statements/2027-01/finalize", "")
-}
-
 test "a month can't be finalized until its submissions, rates and mappings are all there" {
   with_group(() => {
     set_owner("other", "2027-01", "hq", 51)
-    expect finalize_january().status() == 409
-    expect finalize_january().json_at("missing")
+    expect post_finalize(january_report).status() == 409
+    expect post_finalize(january_report).json_at("missing")
       == `{"submissions":["other"],"rates":["USD"],"mappings":[]}`
 
     expect submit("other", "USD", ["Fees 10", "Bought 11.11 uk"]).status() == 204
     set("/rates/2027-01/USD/EUR", `{"rate":0.9}`)
-    expect finalize_january().status() == 409
-    expect admin().get(january).text_at("missing.mappings.0.heading") == "Fees"
+    expect post_finalize(january_report).status() == 409
+    expect admin().get(january_report).text_at("missing.mappings.0.heading") == "Fees"
 
     map("other", `{"Fees":"sales"}`)
-    expect finalize_january().status() == 201
-    expect admin().get(january).text_at("status") == "final"
+    expect post_finalize(january_report).status() == 201
+    expect admin().get(january_report).text_at("status") == "final"
   })
 }
 
 test "a final statement is the draft, and nothing that follows changes it" {
   with_group(() => {
-    draft = admin().get(january).json_at("statement")
-    first = finalize_january()
+    draft = admin().get(january_report).json_at("statement")
+    first = post_finalize(january_report)
     expect first.json_at("statement") == draft and first.text_at("finalized_by") == "admin"
 
     expect submit("shop", "GBP", []).text_at("code") == "month_is_final"
@@ -180,25 +176,25 @@ test "a final statement is the draft, and nothing that follows changes it" {
     map("hq", `{"Sold":null}`)
     kill()
     start([])
-    expect admin().get(january).body == first.body
-    again = finalize_january()
+    expect admin().get(january_report).body == first.body
+    again = post_finalize(january_report)
     expect again.status() == 200 and again.body == first.body
   })
 }
 
 test "finalizing a subgroup locks only its own members, for that month" {
   with_group(() => {
-    expect finalize_january("uk").status() == 201
+    expect post_finalize(report_for("2027-01", "uk")).status() == 201
     expect submit("uk", "GBP", []).status() == 409 and submit("hq", "EUR", []).status() == 204
     set("/companies/uk/submissions/2027-02", `{"currency":"GBP","lines":[]}`)
-    expect admin().get(january).text_at("status") == "draft"
-    expect finalize_reviewed(january).status() == 201
+    expect admin().get(january_report).text_at("status") == "draft"
+    expect post_finalize(january_report, fingerprint_at(january_report)).status() == 201
   })
 }
 
 test "the database refuses to change a final statement, or to drop its submissions" {
   with_group(() => {
-    expect finalize_january().status() == 201
+    expect post_finalize(january_report).status() == 201
     with db.Pool = db.new_pool(), db.Db = test_db.of_scene() {
       expect db.execute("update company set name = 'Renamed'") == 4
       expect db.execute("update final_statement set statement = ''") fails error.Error { .. }
@@ -251,7 +247,7 @@ test "the database refuses any change to a locked submission, and allows it in a
       set("/companies/{company}/submissions/2027-02", body.replace("XXX", currency))
     }
 
-    expect finalize_january("shop").status() == 201
+    expect post_finalize(report_for("2027-01", "shop")).status() == 201
     locked = admin().get("/companies/shop/submissions/2027-01").body
     open = admin().get("/companies/hq/submissions/2027-01").body
     how = each(Tampering.all)
@@ -267,7 +263,7 @@ test "the database refuses any change to a locked submission, and allows it in a
 
 test "the database keeps a lock on each of a final statement's columns, and on no other" {
   with_group(() => {
-    expect finalize_january("uk").status() == 201
+    expect post_finalize(report_for("2027-01", "uk")).status() == 201
     with db.Pool = db.new_pool(), db.Db = test_db.of_scene() {
       expect db.execute("delete from final_member") fails error.Error { .. }
       expect db.execute("delete from final_member where company = 'shop'") fails error.Error { .. }
@@ -309,7 +305,7 @@ test "a submission that races with finalizing is either in the statement or refu
   with_group(() => {
     delay = each(0ms, 1ms, 3ms, 10ms, 30ms)
     statuses = tasks.map_index(3, at => {
-      if at > 0 { return finalize_january().status() }
+      if at > 0 { return post_finalize(january_report).status() }
       wait(delay)
       submit("hq", "EUR", ["Sold 5", "Bought 250 uk"]).status()
     })
@@ -317,7 +313,7 @@ test "a submission that races with finalizing is either in the statement or refu
     expect statuses[1..].sorted() == [200, 201]
     sold = if statuses[0] == 204 { "5.00" } else { "1000.00" }
     expect statuses[0] is 204 | 409
-    expect row_at(january, "rows.0.figures.companies.0") == sold
+    expect row_at(january_report, "rows.0.figures.companies.0") == sold
     expect admin().get("/companies/hq/submissions/2027-01").json_at("lines.0.amount") == sold
   })
 }
@@ -328,7 +324,7 @@ test "a month can be finalized while submissions for the next one keep coming" {
     set_peer("sql", :slow(200ms))
     _ = tasks.map_index(2, at => {
       if at == 0 {
-        expect finalize_january().status() == 201
+        expect post_finalize(january_report).status() == 201
       } else {
         for _ in 0..40 {
           set("/companies/uk/submissions/2027-02", `{"currency":"GBP","lines":[]}`)
@@ -341,32 +337,31 @@ test "a month can be finalized while submissions for the next one keep coming" {
 test "finalizing can be tried again after a crash or a lost reply" {
   set_time_limit(120s)
   with_group(() => {
-    draft = admin().get(january).json_at("statement")
-    _ = simulate(() => finalize_january())
-    expect finalize_january().json_at("statement") == draft
+    draft = admin().get(january_report).json_at("statement")
+    _ = simulate(() => post_finalize(january_report))
+    expect post_finalize(january_report).json_at("statement") == draft
     expect test_db.rows("select count(*) from final_member") == [[some("3")]]
   })
 }
 
 test "a controller can insist on the draft that they reviewed" {
   with_group(() => {
-    path = "{january}/finalize?fingerprint="
-    reviewed = admin().get(january).text_at("fingerprint")
+    reviewed = fingerprint_at(january_report)
     expect submit("hq", "EUR", ["Sold 5"]).status() == 204
-    expect admin().post(path + reviewed, "").text_at("code") == "draft_changed"
-    expect admin().post(path, "").status() == 409
+    expect post_finalize(january_report, reviewed).text_at("code") == "draft_changed"
+    expect post_finalize(january_report, "").status() == 409
 
-    latest = admin().get(january).text_at("fingerprint")
-    expect admin().post(path + latest, "").status() == 201
-    expect admin().post(path + latest, "").status() == 200
-    expect admin().post(path + reviewed, "").status() == 409
+    latest = fingerprint_at(january_report)
+    expect post_finalize(january_report, latest).status() == 201
+    expect post_finalize(january_report, latest).status() == 200
+    expect post_finalize(january_report, reviewed).status() == 409
   })
 }
 
 test "a fingerprint that's misspelled or misplaced finalizes nothing" {
   with_group(() => {
-    path = "{january}/finalize"
-    latest = admin().get(january).text_at("fingerprint")
+    path = "{january_report}/finalize"
+    latest = fingerprint_at(january_report)
     misspelled = admin().post("{path}?fingerprnt=00", "")
     expect misspelled.status() == 400 and misspelled.text_at("field") == "fingerprnt"
     for query in [
@@ -382,7 +377,7 @@ test "a fingerprint that's misspelled or misplaced finalizes nothing" {
 
     expect admin().post(path, `{"fingerprint":"00"}`).text_at("code") == "unexpected_body"
     expect admin().post(path, "fingerprint=00", :form).text_at("code") == "unexpected_body"
-    expect admin().get(january).text_at("status") == "draft"
+    expect admin().get(january_report).text_at("status") == "draft"
 
     // Some clients send an empty object with every POST.
     expect admin().post("{path}?fingerprint={latest}", `{}`).status() == 201
@@ -391,17 +386,13 @@ test "a fingerprint that's misspelled or misplaced finalizes nothing" {
 
 // ## Finalizing with unmatched trade
 
-fn book_purchase(amount: Str) {
-  set("/companies/hq/submissions/2027-01", hq_figures.replace("250", amount))
-}
-
 fn expect_review_needed() {
-  draft = admin().get(january).body
-  refusal = finalize_january()
+  draft = admin().get(january_report).body
+  refusal = post_finalize(january_report)
   expect refusal.status() == 409 and refusal.text_at("code") == "unmatched_trade"
   expect refusal.text_at("error")
     == "This draft lists unmatched trade. Review it, and send its fingerprint to finalize it."
-  expect admin().get(january).body == draft
+  expect admin().get(january_report).body == draft
 }
 
 test "a forgotten counterparty isn't finalized unseen, and can still be corrected" {
@@ -410,43 +401,42 @@ test "a forgotten counterparty isn't finalized unseen, and can still be correcte
     expect_review_needed()
 
     set("/companies/uk/submissions/2027-01", uk_figures)
-    final = finalize_january()
+    final = post_finalize(january_report)
     expect final.status() == 201 and final.json_at("statement.profit.total") == "850.00"
   })
 }
 
 test "unmatched trade is finalized with the latest draft's fingerprint, and a repeat needs none" {
   with_first_month(() => {
-    path = "{january}/finalize?fingerprint="
-    book_purchase("2500")
+    set_purchase("2027-01", "2500")
     expect_review_needed()
-    stale = admin().get(january).text_at("fingerprint")
+    stale = fingerprint_at(january_report)
 
-    book_purchase("240")
+    set_purchase("2027-01", "240")
     for wrong in [stale, ""] {
-      refusal = admin().post(path + wrong, "")
+      refusal = post_finalize(january_report, wrong)
       expect refusal.status() == 409 and refusal.text_at("code") == "draft_changed"
     }
 
-    final = finalize_reviewed(january)
+    final = post_finalize(january_report, fingerprint_at(january_report))
     expect final.status() == 201
     expect final.json_at("statement.owners")
       == `{"companies":[760.00,80.00],"removals":-8.00,"total":832.00}`
-    again = finalize_january()
+    again = post_finalize(january_report)
     expect again.status() == 200 and again.body == final.body
   })
 }
 
 test "a cent of unmatched trade needs a review, but not in an incomplete month or another group" {
   with_first_month(() => {
-    book_purchase("249.99")
+    set_purchase("2027-01", "249.99")
     expect_review_needed()
 
     expect admin().delete("/rates/2027-01/GBP/EUR").status() == 204
-    refusal = finalize_january()
-    expect refusal.status() == 409 and refusal.body == admin().get(january).body
+    refusal = post_finalize(january_report)
+    expect refusal.status() == 409 and refusal.body == admin().get(january_report).body
     expect refusal.json_at("missing.rates") == `["GBP"]`
-    expect finalize_january("uk").status() == 201
+    expect post_finalize(report_for("2027-01", "uk")).status() == 201
   })
 }
 
@@ -455,19 +445,19 @@ test "a typo that races with finalizing is refused, or else stops it" {
     delay = each(-30ms, 0ms, 10ms, 30ms, 60ms, 100ms, 1s)
     replies = tasks.map_index(2, at => if at == 0 {
       wait(max(-delay, 0ms))
-      finalize_january()
+      post_finalize(january_report)
     } else {
       wait(max(delay, 0ms))
-      admin().put("/companies/hq/submissions/2027-01", hq_figures.replace("250", "2500"))
+      admin().put("/companies/hq/submissions/2027-01", hq_figures("2500"))
     })
 
     (finalized, submitted) = (replies[0], replies[1])
     if submitted.status() == 204 {
       expect finalized.status() == 409 and finalized.text_at("code") == "unmatched_trade"
-      expect admin().get(january).text_at("status") == "draft"
+      expect admin().get(january_report).text_at("status") == "draft"
     } else {
       expect submitted.text_at("code") == "month_is_final" and finalized.status() == 201
-      expect row_at(january, "unmatched_trade") == "[]"
+      expect row_at(january_report, "unmatched_trade") == "[]"
     }
   })
 }

@@ -3,12 +3,13 @@ import tasks
 import server/scenarios { anonymous, kill, set_peer, start, wait }
 import server/test_db
 import ./scenes {
-  add_accountant, add_company, admin, set, test_keys, uk_figures, with_first_month, with_server,
+  add_accountant, add_company, admin, fingerprint_at, january_report, post_finalize, set, test_keys,
+  uk_figures, with_first_month, with_server,
 }
 
 with scenarios, Keys, keys.KeyChecks = test_keys()
 
-const january: Str = "/companies/uk/submissions/2027-01"
+const uk_submission: Str = "/companies/uk/submissions/2027-01"
 const sale: Str = `{"kind":"income","heading":"Turnover","amount":100.50,"counterparty":"hq"}`
 const rent: Str = `{"kind":"expense","heading":"Rent & rates","amount":-7.00}`
 
@@ -25,15 +26,15 @@ fn with_companies(scene: fn()) {
 test "a submission outlasts a kill, and the next one replaces it" {
   with_companies(() => {
     ann = add_accountant("ann", ["uk"])
-    expect ann.get(january).status() == 404
-    expect ann.put(january, in_pounds("{sale},{rent}")).status() == 204
+    expect ann.get(uk_submission).status() == 404
+    expect ann.put(uk_submission, in_pounds("{sale},{rent}")).status() == 204
     kill()
     start([])
-    expect ann.get(january).contains("[{sale},{rent}]")
-    expect ann.get(january).text_at("submitted_by") == "ann"
+    expect ann.get(uk_submission).contains("[{sale},{rent}]")
+    expect ann.get(uk_submission).text_at("submitted_by") == "ann"
 
-    set(january, in_pounds(rent))
-    expect ann.get(january).contains("[{rent}]")
+    set(uk_submission, in_pounds(rent))
+    expect ann.get(uk_submission).contains("[{rent}]")
     expect ann.get("/companies/uk/submissions").text_at("0.submitted_by") == "admin"
   })
 }
@@ -41,19 +42,20 @@ test "a submission outlasts a kill, and the next one replaces it" {
 test "an accountant reaches only the companies that they work for now" {
   with_companies(() => {
     (ann, bo) = (add_accountant("ann", ["uk"]), add_accountant("bo", ["hq"]))
-    expect ann.put(january, in_pounds(sale)).status() == 204
-    expect bo.get(january).status() == 403 and bo.put(january, in_pounds("")).status() == 403
+    expect ann.put(uk_submission, in_pounds(sale)).status() == 204
+    expect bo.get(uk_submission).status() == 403
+      and bo.put(uk_submission, in_pounds("")).status() == 403
     expect bo.get("/companies/hq/submissions").body == "[]"
 
     set("/accounts/ann", `{"role":"accountant"}`)
-    expect ann.get(january).status() == 403
+    expect ann.get(uk_submission).status() == 403
     expect admin().get("/companies/nowhere/submissions").status() == 404
   })
 }
 
 test "a bad submission names its field, and leaves the last one" {
   with_companies(() => {
-    set(january, in_pounds(rent))
+    set(uk_submission, in_pounds(rent))
     for (body, field) in [
       (in_pounds(sale).replace("GBP", "EUR"), "currency"),
       (in_pounds(sale.replace("100.50", "100.505")), "lines[0].amount"),
@@ -62,27 +64,27 @@ test "a bad submission names its field, and leaves the last one" {
       (in_pounds("{rent},{sale.replace("hq", "hg")}"), "lines[1].counterparty"),
       (in_pounds("{sale},{sale}"), "lines[1]"),
     ] {
-      reply = admin().put(january, body)
+      reply = admin().put(uk_submission, body)
       expect reply.status() == 400 and reply.text_at("field") == field
     }
 
-    expect admin().get(january).contains("[{rent}]")
+    expect admin().get(uk_submission).contains("[{rent}]")
   })
 }
 
 test "of two submissions at once, one is kept whole" {
   with_companies(() => {
-    set(january, in_pounds(""))
+    set(uk_submission, in_pounds(""))
     sent = [copy sale, "{rent},{sale}"]
-    statuses = tasks.map_index(2, at => admin().put(january, in_pounds(sent[at])).status())
+    statuses = tasks.map_index(2, at => admin().put(uk_submission, in_pounds(sent[at])).status())
     expect statuses == [204, 204]
-    expect sent.any(lines => admin().get(january).contains("[{lines}]"))
+    expect sent.any(lines => admin().get(uk_submission).contains("[{lines}]"))
   })
 }
 
 test "a company's currency is fixed once it has submitted" {
   with_companies(() => {
-    set(january, in_pounds(sale))
+    set(uk_submission, in_pounds(sale))
     expect admin().put("/companies/uk", `{"name":"UK","currency":"USD"}`).status() == 409
     set("/companies/uk", `{"name":"UK","currency":"GBP"}`)
     set("/companies/hq", `{"name":"HQ","currency":"USD"}`)
@@ -91,26 +93,26 @@ test "a company's currency is fixed once it has submitted" {
 
 // ## Withdrawing
 
-const hq_january: Str = "/companies/hq/submissions/2027-01"
-const hq_report: Str = "/groups/hq/statements/2027-01"
-const uk_report: Str = "/groups/uk/statements/2027-01"
+const hq_submission: Str = "/companies/hq/submissions/2027-01"
+const subgroup_report: Str = "/groups/uk/statements/2027-01"
 
 test "a withdrawn submission is missing until it's sent again" {
   with_first_month(() => {
     ann = add_accountant("ann", ["uk"])
-    fingerprint = admin().get(hq_report).text_at("fingerprint")
-    expect ann.delete(january).status() == 204
-    expect ann.get(january).status() == 404 and ann.get("/companies/uk/submissions").body == "[]"
-    expect ann.delete(january).status() == 404
-    for path in [hq_report, uk_report] {
+    fingerprint = fingerprint_at(january_report)
+    expect ann.delete(uk_submission).status() == 204
+    expect ann.get(uk_submission).status() == 404
+      and ann.get("/companies/uk/submissions").body == "[]"
+    expect ann.delete(uk_submission).status() == 404
+    for path in [january_report, subgroup_report] {
       expect admin().get(path).body
         == `{"status":"incomplete","missing":{"submissions":["uk"],"rates":[],"mappings":[]}}`
       expect admin().get("{path}/csv").status() == 409
-      expect admin().post("{path}/finalize", "").status() == 409
+      expect post_finalize(path).status() == 409
     }
 
-    expect ann.put(january, uk_figures).status() == 204
-    draft = admin().get(hq_report)
+    expect ann.put(uk_submission, uk_figures).status() == 204
+    draft = admin().get(january_report)
     expect draft.text_at("fingerprint") == fingerprint
     expect draft.json_at("statement.owners.total") == "830.00"
   })
@@ -119,41 +121,41 @@ test "a withdrawn submission is missing until it's sent again" {
 test "a final subgroup's submission can't be withdrawn, but its parent's can" {
   with_first_month(() => {
     ann = add_accountant("ann", ["uk"])
-    submitted = ann.get(january).body
-    final = admin().post("{uk_report}/finalize", "")
+    submitted = ann.get(uk_submission).body
+    final = post_finalize(subgroup_report)
     expect final.status() == 201
     for caller in [ann, admin()] {
-      reply = caller.delete(january)
+      reply = caller.delete(uk_submission)
       expect reply.status() == 409 and reply.text_at("code") == "month_is_final"
-      expect caller.get(january).body == submitted
+      expect caller.get(uk_submission).body == submitted
     }
 
-    expect admin().delete(hq_january).status() == 204
-    expect admin().get(uk_report).body == final.body
+    expect admin().delete(hq_submission).status() == 204
+    expect admin().get(subgroup_report).body == final.body
   })
 }
 
 test "a final parent keeps its member's submission for that month alone" {
   with_first_month(() => {
-    february = "/companies/uk/submissions/2027-02"
-    set(february, uk_figures)
-    expect admin().post("{hq_report}/finalize", "").status() == 201
-    expect admin().delete(january).text_at("code") == "month_is_final"
-    expect admin().delete(february).status() == 204
+    next_submission = "/companies/uk/submissions/2027-02"
+    set(next_submission, uk_figures)
+    expect post_finalize(january_report).status() == 201
+    expect admin().delete(uk_submission).text_at("code") == "month_is_final"
+    expect admin().delete(next_submission).status() == 204
   })
 }
 
 test "another company's accountant can't withdraw a submission, or tell whether there is one" {
   with_first_month(() => {
     ann = add_accountant("ann", ["uk"])
-    draft = admin().get(hq_report).body
-    (sent, unsent) = (ann.delete(hq_january), ann.delete("/companies/hq/submissions/2027-05"))
+    draft = admin().get(january_report).body
+    (sent, unsent) = (ann.delete(hq_submission), ann.delete("/companies/hq/submissions/2027-05"))
     expect sent.status() == 403 and unsent.status() == 403 and sent.body == unsent.body
-    expect anonymous().delete(hq_january).status() == 401
-    expect admin().get(hq_report).body == draft
+    expect anonymous().delete(hq_submission).status() == 401
+    expect admin().get(january_report).body == draft
 
-    expect admin().post("{hq_report}/finalize", "").status() == 201
-    expect ann.delete(hq_january).body == sent.body
+    expect post_finalize(january_report).status() == 201
+    expect ann.delete(hq_submission).body == sent.body
   })
 }
 
@@ -181,24 +183,24 @@ test "a withdrawn submission no longer holds its counterparty or its currency" {
 test "of withdrawing and finalizing at once, just one succeeds" {
   set_time_limit(120s)
   with_first_month(() => {
-    submitted = admin().get(january).body
+    submitted = admin().get(uk_submission).body
     delay = 10ms * each(0..=30)
     set_peer("sql", :slow(10ms))
     replies = tasks.map_index(2, at => {
       wait(if at == 0 { 100ms } else { delay })
-      if at == 0 { admin().post("{hq_report}/finalize", "") } else { admin().delete(january) }
+      if at == 0 { post_finalize(january_report) } else { admin().delete(uk_submission) }
     })
 
     (finalized, withdrawn) = (replies[0], replies[1])
     if withdrawn.status() == 204 {
       expect finalized.status() == 409 and finalized.json_at("missing.submissions") == `["uk"]`
-      expect admin().get(january).status() == 404
+      expect admin().get(uk_submission).status() == 404
     } else {
       expect finalized.status() == 201 and withdrawn.text_at("code") == "month_is_final"
-      expect admin().get(january).body == submitted
+      expect admin().get(uk_submission).body == submitted
     }
 
-    expect admin().get(hq_report).body == finalized.body
+    expect admin().get(january_report).body == finalized.body
 
     // The delays reach far enough for each side to win.
     if delay == 0ms { expect withdrawn.status() == 204 }
@@ -208,7 +210,7 @@ test "of withdrawing and finalizing at once, just one succeeds" {
 
 test "of two withdrawals at once, one finds nothing" {
   with_first_month(() => {
-    expect tasks.map_index(2, _ => admin().delete(january).status()).sorted() == [204, 404]
+    expect tasks.map_index(2, _ => admin().delete(uk_submission).status()).sorted() == [204, 404]
     expect test_db.rows("select distinct company from line") == [[some("hq")]]
   })
 }
