@@ -1,43 +1,15 @@
-import csv
 import keys
 import tasks
 import server/scenarios { Reply, anonymous, kill, set_peer, start, wait }
 import ./scenes {
-  add_accountant, admin, fingerprint_at, hq_figures, map, post_finalize, report_for, set, set_owner,
-  set_purchase, test_keys, uk_figures, with_first_month,
+  add_accountant, admin, book_purchases_late, de_figures, delete, first_quarter, hq_figures, map,
+  post_finalize, quarter, report_for, set, set_owner, set_purchase, test_keys, uk_figures,
+  with_quarter,
 }
 
 with scenarios, Keys, keys.KeyChecks = test_keys()
 
-const quarter: Str = "/groups/hq/periods/2027-01/2027-03"
-const first_quarter: List<Text> = ["2027-01", "2027-02", "2027-03"]
-
-const de_figures: Str =
-  `{"currency":"EUR","lines":[{"kind":"income","heading":"Umsatz","amount":100}]}`
-
-// In March, hq buys de and sells a part of uk.
-fn with_quarter(scene: fn()) {
-  with_first_month(() => {
-    set("/companies/de", `{"name":"Acme GmbH","currency":"EUR"}`)
-    map("de", `{"Umsatz":"sales"}`)
-    set("/rates/2027-02/GBP/EUR", `{"rate":1.20}`)
-    set("/rates/2027-03/GBP/EUR", `{"rate":1.30}`)
-    set_purchase("2027-02", "240")
-    set_purchase("2027-03", "260")
-    for month in first_quarter {
-      set("/companies/uk/submissions/{month}", uk_figures)
-      set("/companies/de/submissions/{month}", de_figures)
-    }
-
-    set_owner("uk", "2027-03", "hq", 60)
-    set_owner("de", "2027-03", "hq", 100)
-    scene()
-  })
-}
-
 fn get_period(first: Str, last: Str) -> Reply { admin().get("/groups/hq/periods/{first}/{last}") }
-
-fn delete(path: Str) { expect admin().delete(path).status() == 204 }
 
 // Returns one field of each item in a list.
 fn listed(reply: Reply, list: Str, field: Str) -> List<Text> {
@@ -299,12 +271,6 @@ test "a period is refused if it would show a figure over 10^16, though no month 
 
 // ## Unmatched trade
 
-fn book_purchases_late() {
-  set_purchase("2027-01", "0")
-  set_purchase("2027-02", "490")
-  set_purchase("2027-03", "250")
-}
-
 test "unmatched trade adds up the months that list it, and goes if the sums agree" {
   with_quarter(() => {
     book_purchases_late()
@@ -324,91 +290,5 @@ test "unmatched trade adds up the months that list it, and goes if the sums agre
     set_purchase("2027-02", "240")
     expect admin().get(quarter).json_at("statement.unmatched_trade")
       == `[{"seller":"uk","buyer":"hq","sold":260.00,"bought":250.00}]`
-  })
-}
-
-// ## The CSV
-
-fn downloaded() -> List<List<Text>> { csv.rows(admin().get("{quarter}/csv").body, ',') }
-
-test "a period's CSV is laid out as a month's is" {
-  with_quarter(() => {
-    expect downloaded().map(row => row.join(",")) == [
-      "Draft for 2027-01 to 2027-03 in EUR,Acme SA,Acme GmbH,Acme Ltd,Removals,Total",
-      "Sales,3000.00,100.00,750.00,-750.00,3100.00",
-      "Total income,3000.00,100.00,750.00,-750.00,3100.00",
-      "Costs,-750.00,0.00,-450.00,750.00,-450.00",
-      "Total expenses,-750.00,0.00,-450.00,750.00,-450.00",
-      "Profit,2250.00,100.00,300.00,0.00,2650.00",
-      "Less minority owners,0.00,0.00,-80.80,0.00,-80.80",
-      "Profit for the group's owners,2250.00,100.00,219.20,0.00,2569.20",
-    ]
-    expect admin()
-      .get("{quarter}/csv")
-      .header("content-disposition")
-      .contains(`"hq-2027-01-to-2027-03.csv"`)
-
-    for month in first_quarter { expect post_finalize(report_for(month)).status() == 201 }
-    expect downloaded()[0][0] == "Final for 2027-01 to 2027-03 in EUR"
-  })
-}
-
-test "a period's CSV lists its unmatched trade, and no name in it is a formula" {
-  with_quarter(() => {
-    book_purchases_late()
-    expect downloaded()[8..] == [
-      ["", "", "", "", "", ""],
-      [
-        "Unmatched trade: seller",
-        "Buyer",
-        "Sold in months that differ",
-        "Bought in months that differ",
-        "Difference",
-        "",
-      ],
-      ["Acme Ltd", "Acme SA", "750.00", "740.00", "10.00", ""],
-    ]
-
-    set("/companies/uk", `{"name":"=1+1","currency":"GBP"}`)
-    set("/companies/hq", `{"name":"@Acme","currency":"EUR"}`)
-    set("/headings/sales", `{"name":"+A1","kind":"income"}`)
-    rows = downloaded()
-    expect rows[0][1..4] == ["'@Acme", "Acme GmbH", "'=1+1"] and rows[1][0] == "'+A1"
-    expect rows[10][..2] == ["'=1+1", "'@Acme"]
-  })
-}
-
-test "a period's CSV says that Sold and Bought leave out the months that agree" {
-  with_quarter(() => {
-    set("/rates/2027-02/GBP/EUR", `{"rate":1.25}`)
-    if each(false, true) {
-      expect post_finalize(report_for("2027-01")).status() == 201
-      february_report = report_for("2027-02")
-      expect post_finalize(february_report, fingerprint_at(february_report)).status() == 201
-    }
-
-    trade: List<Text> = ["Acme Ltd", "Acme SA", "250.00", "240.00", "10.00"]
-    expect csv.rows(admin().get("/groups/hq/periods/2027-01/2027-02/csv").body, ',')[9..] == [
-      [
-        "Unmatched trade: seller",
-        "Buyer",
-        "Sold in months that differ",
-        "Bought in months that differ",
-        "Difference",
-      ],
-      trade,
-    ]
-    expect csv.rows(admin().get("/groups/hq/statements/2027-02/csv").body, ',')[9..]
-      == [["Unmatched trade: seller", "Buyer", "Sold", "Bought", "Difference"], trade]
-  })
-}
-
-test "there's no CSV of an incomplete period or a reversed one" {
-  with_quarter(() => {
-    delete("/companies/uk/submissions/2027-02")
-    delete("/rates/2027-03/GBP/EUR")
-    refusal = admin().get("{quarter}/csv")
-    expect refusal.status() == 409 and refusal.body == admin().get(quarter).body
-    expect admin().get("/groups/hq/periods/2027-03/2027-01/csv").text_at("code") == "bad_period"
   })
 }

@@ -25,6 +25,9 @@ pub fn admin() -> TestClient { with_token("admin", admin_token) }
 // Sends a PUT that has to succeed.
 pub fn set(path: Str, body: Str) { expect admin().put(path, body).status() == 204 }
 
+// Sends a DELETE that has to succeed.
+pub fn delete(path: Str) { expect admin().delete(path).status() == 204 }
+
 pub fn add_company(code: Str, currency: Str = "EUR") {
   set("/companies/{code}", json.object().put("name", code).put("currency", currency).finish())
 }
@@ -77,6 +80,12 @@ pub fn submit(company: Str, currency: Str, lines: [Str]) -> Reply {
 // ## Reports
 
 pub const january_report: Str = "/groups/hq/statements/2027-01"
+pub const february_report: Str = "/groups/hq/statements/2027-02"
+
+// These periods all begin with January.
+pub const one_month: Str = "/groups/hq/periods/2027-01/2027-01"
+pub const two_months: Str = "/groups/hq/periods/2027-01/2027-02"
+pub const quarter: Str = "/groups/hq/periods/2027-01/2027-03"
 
 pub fn report_for(month: Str, head: Str = "hq") -> Text { "/groups/{head}/statements/{month}" }
 
@@ -120,6 +129,62 @@ pub fn with_first_month(scene: fn()) {
     map("hq", `{"Ventes":"sales","Achats":"costs"}`)
     map("uk", `{"Turnover":"sales","Wages":"costs"}`)
     fill_month("2027-01")
+    scene()
+  })
+}
+
+// ## A quarter that begins with that month
+
+pub const first_quarter: List<Text> = ["2027-01", "2027-02", "2027-03"]
+
+pub const de_figures: Str =
+  `{"currency":"EUR","lines":[{"kind":"income","heading":"Umsatz","amount":100}]}`
+
+// In March, hq buys de and sells a part of uk.
+pub fn with_quarter(scene: fn()) {
+  with_first_month(() => {
+    set("/companies/de", `{"name":"Acme GmbH","currency":"EUR"}`)
+    map("de", `{"Umsatz":"sales"}`)
+    set("/rates/2027-02/GBP/EUR", `{"rate":1.20}`)
+    set("/rates/2027-03/GBP/EUR", `{"rate":1.30}`)
+    set_purchase("2027-02", "240")
+    set_purchase("2027-03", "260")
+    for month in first_quarter {
+      set("/companies/uk/submissions/{month}", uk_figures)
+      set("/companies/de/submissions/{month}", de_figures)
+    }
+
+    set_owner("uk", "2027-03", "hq", 60)
+    set_owner("de", "2027-03", "hq", 100)
+    scene()
+  })
+}
+
+pub fn book_purchases_late() {
+  set_purchase("2027-01", "0")
+  set_purchase("2027-02", "490")
+  set_purchase("2027-03", "250")
+}
+
+// ## A group with a subgroup
+
+// hq owns 80% of uk, which owns 75% of shop. uk sells to both, and to an outsider.
+pub fn with_group(scene: fn()) {
+  with_server(() => {
+    add_headings()
+    for (code, currency) in [("hq", "EUR"), ("uk", "GBP"), ("shop", "GBP"), ("other", "USD")] {
+      add_company(code, currency)
+      map(code, `{"Sold":"sales","Bought":"costs"}`)
+    }
+
+    set_owner("uk", "2026-01", "hq", 80)
+    set_owner("shop", "2027-01", "uk", 75)
+    set("/rates/2027-01/GBP/EUR", `{"rate":1.25}`)
+    expect submit("hq", "EUR", ["Sold 1000", "Bought 250 uk"]).status() == 204
+    expect submit("uk", "GBP", ["Sold 200 hq", "Sold 40 shop", "Sold 8 other", "Bought 120"])
+        .status()
+      == 204
+    expect submit("shop", "GBP", ["Sold 100", "Bought 40 uk"]).status() == 204
     scene()
   })
 }

@@ -4,12 +4,25 @@ import time { YearMonth }
 import server/scenarios
 import ./consolidation { Books, Company, Heading, Member }
 import ./scenes {
-  add_accountant, admin, fill_month, fingerprint_at, hq_figures, january_report, map, post_finalize,
-  set, set_owner, set_purchase, submit, test_keys, uk_figures, with_first_month,
+  add_accountant, admin, book_purchases_late, delete, february_report, fill_month, fingerprint_at,
+  first_quarter, hq_figures, january_report, map, one_month, post_finalize, quarter, report_for,
+  set, set_owner, set_purchase, submit, test_keys, two_months, uk_figures, with_first_month,
+  with_group, with_quarter,
 }
 import ./terms { Amount, Line, LocalHeading }
 
 with scenarios, Keys, keys.KeyChecks = test_keys()
+
+// Downloads a report's CSV, and returns each row's cells with commas between them. A cell that has
+// a comma of its own is in brackets.
+fn csv_rows(report: Str, query: Str = "") -> List<Text> {
+  reply = admin().get("{report}/csv{query}")
+  expect reply.status() == 200
+  csv.rows(reply.body, ',')
+    .map(row => row.map(cell => if cell.has(',') { "[{cell}]" } else { cell }).join(","))
+}
+
+// ## A month
 
 test "with no unmatched trade, the CSV is just the table" {
   with_first_month(() => {
@@ -30,25 +43,42 @@ test "with no unmatched trade, the CSV is just the table" {
   })
 }
 
-fn downloaded() -> List<List<Text>> { csv.rows(admin().get("{january_report}/csv").body, ',') }
+test "the table can be downloaded as CSV, in which no name is a formula" {
+  with_group(() => {
+    set("/headings/costs", `{"name":"=1+1","kind":"expense"}`)
+    expect csv_rows(january_report) == [
+      "Draft for 2027-01 in EUR,hq,shop,uk,Removals,Total",
+      "Sales,1000.00,125.00,310.00,-300.00,1135.00",
+      "Total income,1000.00,125.00,310.00,-300.00,1135.00",
+      "'=1+1,-250.00,-50.00,-150.00,300.00,-150.00",
+      "Total expenses,-250.00,-50.00,-150.00,300.00,-150.00",
+      "Profit,750.00,75.00,160.00,0.00,985.00",
+      "Less minority owners,0.00,-30.00,-32.00,0.00,-62.00",
+      "Profit for the group's owners,750.00,45.00,128.00,0.00,923.00",
+    ]
+    expect post_finalize(january_report).status() == 201
+    expect csv_rows(january_report)[0] == "Final for 2027-01 in EUR,hq,shop,uk,Removals,Total"
+    expect admin().get("/groups/hq/statements/2027-02/csv").status() == 409
+  })
+}
 
 test "the CSV lists unmatched trade, and a final one keeps its own entries and names" {
   with_first_month(() => {
     set_purchase("2027-01", "240")
     expect admin().get(january_report).json_at("statement.unmatched_trade")
       == `[{"seller":"uk","buyer":"hq","sold":250.00,"bought":240.00}]`
-    ending: List<List<Text>> = [
-      ["Profit for the group's owners", "760.00", "80.00", "-8.00", "832.00"],
-      ["", "", "", "", ""],
-      ["Unmatched trade: seller", "Buyer", "Sold", "Bought", "Difference"],
-      ["Acme Ltd", "Acme SA", "250.00", "240.00", "10.00"],
+    ending: List<Text> = [
+      "Profit for the group's owners,760.00,80.00,-8.00,832.00",
+      ",,,,",
+      "Unmatched trade: seller,Buyer,Sold,Bought,Difference",
+      "Acme Ltd,Acme SA,250.00,240.00,10.00",
     ]
-    expect downloaded()[7..] == ending
+    expect csv_rows(january_report)[7..] == ending
 
     expect post_finalize(january_report, fingerprint_at(january_report)).status() == 201
     set("/companies/uk", `{"name":"Acme UK","currency":"GBP"}`)
     set("/rates/2027-01/GBP/EUR", `{"rate":1.2}`)  // The two would agree at this rate.
-    expect downloaded()[7..] == ending
+    expect csv_rows(january_report)[7..] == ending
   })
 }
 
@@ -60,13 +90,13 @@ test "the CSV's unmatched trade is in the JSON's order, and as wide as the table
     expect submit("de", "EUR", ["Bought 30 hq"]).status() == 204
     set_purchase("2027-01", "240")
 
-    rows = downloaded()
-    expect rows.all(row => row.size == 6)
+    rows = csv_rows(january_report)
+    expect rows.all(row => row.split(',').count() == 6)
     expect rows[8..] == [
-      ["", "", "", "", "", ""],
-      ["Unmatched trade: seller", "Buyer", "Sold", "Bought", "Difference", ""],
-      ["Acme SA", "Acme GmbH", "0.00", "30.00", "-30.00", ""],
-      ["Acme Ltd", "Acme SA", "250.00", "240.00", "10.00", ""],
+      ",,,,,",
+      "Unmatched trade: seller,Buyer,Sold,Bought,Difference,",
+      "Acme SA,Acme GmbH,0.00,30.00,-30.00,",
+      "Acme Ltd,Acme SA,250.00,240.00,10.00,",
     ]
   })
 }
@@ -77,16 +107,85 @@ test "no seller's or buyer's name is a formula in the CSV" {
     set("/companies/hq", `{"name":"@Acme, \"SA\"","currency":"EUR"}`)
     set_purchase("2027-01", "240")
 
-    rows = downloaded()
-    expect rows[0][1..3] == [`'@Acme, "SA"`, "'=1+1"]
-    expect rows[10] == ["'=1+1", `'@Acme, "SA"`, "250.00", "240.00", "10.00"]
+    rows = csv_rows(january_report)
+    expect rows[0] == `Draft for 2027-01 in EUR,['@Acme, "SA"],'=1+1,Removals,Total`
+    expect rows[10] == `'=1+1,['@Acme, "SA"],250.00,240.00,10.00`
+  })
+}
+
+// ## A period
+
+test "a period's CSV is laid out as a month's is" {
+  with_quarter(() => {
+    expect csv_rows(quarter) == [
+      "Draft for 2027-01 to 2027-03 in EUR,Acme SA,Acme GmbH,Acme Ltd,Removals,Total",
+      "Sales,3000.00,100.00,750.00,-750.00,3100.00",
+      "Total income,3000.00,100.00,750.00,-750.00,3100.00",
+      "Costs,-750.00,0.00,-450.00,750.00,-450.00",
+      "Total expenses,-750.00,0.00,-450.00,750.00,-450.00",
+      "Profit,2250.00,100.00,300.00,0.00,2650.00",
+      "Less minority owners,0.00,0.00,-80.80,0.00,-80.80",
+      "Profit for the group's owners,2250.00,100.00,219.20,0.00,2569.20",
+    ]
+    expect admin()
+      .get("{quarter}/csv")
+      .header("content-disposition")
+      .contains(`"hq-2027-01-to-2027-03.csv"`)
+
+    for month in first_quarter { expect post_finalize(report_for(month)).status() == 201 }
+    expect csv_rows(quarter)[0].starts_with("Final for 2027-01 to 2027-03 in EUR,")
+  })
+}
+
+test "a period's CSV lists its unmatched trade, and no name in it is a formula" {
+  with_quarter(() => {
+    book_purchases_late()
+    expect csv_rows(quarter)[8..] == [
+      ",,,,,",
+      "Unmatched trade: seller,Buyer,Sold in months that differ,Bought in months that differ,Difference,",
+      "Acme Ltd,Acme SA,750.00,740.00,10.00,",
+    ]
+
+    set("/companies/uk", `{"name":"=1+1","currency":"GBP"}`)
+    set("/companies/hq", `{"name":"@Acme","currency":"EUR"}`)
+    set("/headings/sales", `{"name":"+A1","kind":"income"}`)
+    rows = csv_rows(quarter)
+    expect rows[0].ends_with(" in EUR,'@Acme,Acme GmbH,'=1+1,Removals,Total")
+    expect rows[1].starts_with("'+A1,") and rows[10].starts_with("'=1+1,'@Acme,")
+  })
+}
+
+test "a period's CSV says that Sold and Bought leave out the months that agree" {
+  with_quarter(() => {
+    set("/rates/2027-02/GBP/EUR", `{"rate":1.25}`)
+    if each(false, true) {
+      expect post_finalize(report_for("2027-01")).status() == 201
+      expect post_finalize(february_report, fingerprint_at(february_report)).status() == 201
+    }
+
+    trade: Text = "Acme Ltd,Acme SA,250.00,240.00,10.00"
+    expect csv_rows(two_months)[9..] == [
+      "Unmatched trade: seller,Buyer,Sold in months that differ,Bought in months that differ,Difference",
+      trade,
+    ]
+    expect csv_rows(february_report)[9..]
+      == ["Unmatched trade: seller,Buyer,Sold,Bought,Difference", trade]
+  })
+}
+
+test "there's no CSV of an incomplete period or a reversed one" {
+  with_quarter(() => {
+    delete("/companies/uk/submissions/2027-02")
+    delete("/rates/2027-03/GBP/EUR")
+    refusal = admin().get("{quarter}/csv")
+    expect refusal.status() == 409 and refusal.body == admin().get(quarter).body
+    expect admin().get("/groups/hq/periods/2027-03/2027-01/csv").text_at("code") == "bad_period"
   })
 }
 
 // ## Leaving out zero rows
 
-const short_january: Str = "/groups/hq/statements/2027-01/csv?zeros=hide"
-const just_january: Str = "/groups/hq/periods/2027-01/2027-01"
+const hide_zeros: Str = "?zeros=hide"
 
 const first_month_rows: List<Text> = [
   "Sales,1000.00,250.00,-250.00,1000.00",
@@ -120,29 +219,26 @@ fn add_lines(company: Str, month: Str, lines: [Text]) {
   )
 }
 
-fn rows_at(path: Str) -> List<Text> {
-  reply = admin().get(path)
-  expect reply.status() == 200
-  csv.rows(reply.body, ',').map(row => row.join(","))
-}
-
 fn has_row(rows: [Text], label: Str) -> Bool { rows.any(row => row.starts_with("{label},")) }
 
 test "zeros=hide leaves out the unused headings, and nothing else in the query does" {
   with_spare_headings(() => {
     titles: List<Text> = ["Draft for 2027-01 in EUR,Acme SA,Acme Ltd,Removals,Total"]
-    expect rows_at(short_january) == titles + first_month_rows
-    expect admin().get(short_january).header("content-disposition").contains(`"hq-2027-01.csv"`)
+    expect csv_rows(january_report, hide_zeros) == titles + first_month_rows
+    expect admin()
+      .get("{january_report}/csv{hide_zeros}")
+      .header("content-disposition")
+      .contains(`"hq-2027-01.csv"`)
 
     var full = titles + first_month_rows
     full.insert(1, "Grants,0.00,0.00,0.00,0.00")
     full.insert(5, "Legal,0.00,0.00,0.00,0.00")
-    expect rows_at("{january_report}/csv") == full
-    expect rows_at("{just_january}/csv")[1..] == full[1..]
+    expect csv_rows(january_report) == full
+    expect csv_rows(one_month)[1..] == full[1..]
     for query in [
       "zeros=show", "other=1", "Zeros=hide", "other=1&other=2", "other=%ff", "%zz", "&",
     ] {
-      for report in [january_report, just_january] {
+      for report in [january_report, one_month] {
         expect admin().get("{report}/csv?{query}").body == admin().get("{report}/csv").body
       }
     }
@@ -156,12 +252,12 @@ test "a heading whose lines cancel is left out, but not one that's a cent from z
   with_spare_headings(() => {
     lines = [line(:income, "Aides", 0.01), line(:expense, "Avocats", 40)]
     add_lines("hq", "2027-01", lines + [line(:income, "Reprise", 40)])
-    var rows = rows_at(short_january)
+    var rows = csv_rows(january_report, hide_zeros)
     expect rows.has("Grants,0.01,0.00,0.00,0.01") and not has_row(rows, "Legal")
     expect rows.has("Profit,750.01,100.00,0.00,850.01")
 
     add_lines("hq", "2027-01", lines + [line(:income, "Reprise", 39.99)])
-    rows = rows_at(short_january)
+    rows = csv_rows(january_report, hide_zeros)
     expect rows.has("Grants,0.01,0.00,0.00,0.01") and rows.has("Legal,-0.01,0.00,0.00,-0.01")
     expect rows.has("Profit,750.00,100.00,0.00,850.00")
   })
@@ -170,7 +266,7 @@ test "a heading whose lines cancel is left out, but not one that's a cent from z
 test "the subtotals, the profit and the owners' rows stay when they're zero" {
   with_spare_headings(() => {
     expect submit("hq", "EUR", []).status() == 204 and submit("uk", "GBP", []).status() == 204
-    expect rows_at(short_january) == [
+    expect csv_rows(january_report, hide_zeros) == [
       "Draft for 2027-01 in EUR,Acme SA,Acme Ltd,Removals,Total",
       "Total income,0.00,0.00,0.00,0.00",
       "Total expenses,0.00,0.00,0.00,0.00",
@@ -184,7 +280,7 @@ test "the subtotals, the profit and the owners' rows stay when they're zero" {
 test "the short CSV ends with the same unmatched trade" {
   with_spare_headings(() => {
     set_purchase("2027-01", "240")
-    rows = rows_at(short_january)
+    rows = csv_rows(january_report, hide_zeros)
     expect not has_row(rows, "Grants") and not has_row(rows, "Legal")
     expect rows.has("Costs,-240.00,-150.00,240.00,-150.00")
     expect rows[8..] == [
@@ -192,7 +288,7 @@ test "the short CSV ends with the same unmatched trade" {
       "Unmatched trade: seller,Buyer,Sold,Bought,Difference",
       "Acme Ltd,Acme SA,250.00,240.00,10.00",
     ]
-    expect rows[8..] == rows_at("{january_report}/csv")[10..]
+    expect rows[8..] == csv_rows(january_report)[10..]
   })
 }
 
@@ -200,11 +296,11 @@ test "a final statement's short CSV goes by the figures that were saved" {
   with_spare_headings(() => {
     expect post_finalize(january_report).status() == 201
     map("hq", `{"Achats":"legal"}`)
-    rows = rows_at(short_january)
+    rows = csv_rows(january_report, hide_zeros)
     expect rows[0] == "Final for 2027-01 in EUR,Acme SA,Acme Ltd,Removals,Total"
     expect rows[1..] == first_month_rows
-    expect rows_at("{january_report}/csv").size == 10
-    expect rows_at("{just_january}/csv?zeros=hide")[1..] == first_month_rows
+    expect csv_rows(january_report).size == 10
+    expect csv_rows(one_month, hide_zeros)[1..] == first_month_rows
   })
 }
 
@@ -213,19 +309,20 @@ test "a period's short CSV goes by its own figures, whatever its months show" {
     fill_month("2027-02")
     add_lines("hq", "2027-01", [line(:expense, "Avocats", 40)])
     add_lines("hq", "2027-02", [line(:expense, "Avocats", -40)])
-    expect rows_at(short_january).has("Legal,-40.00,0.00,0.00,-40.00")
-    expect rows_at("/groups/hq/statements/2027-02/csv?zeros=hide")
-      .has("Legal,40.00,0.00,0.00,40.00")
+    expect csv_rows(january_report, hide_zeros).has("Legal,-40.00,0.00,0.00,-40.00")
+    expect csv_rows(february_report, hide_zeros).has("Legal,40.00,0.00,0.00,40.00")
 
-    path = "/groups/hq/periods/2027-01/2027-02/csv?zeros=hide"
-    rows = rows_at(path)
+    rows = csv_rows(two_months, hide_zeros)
     expect not has_row(rows, "Grants") and not has_row(rows, "Legal")
     expect rows.has("Sales,2000.00,500.00,-500.00,2000.00")
     expect rows.has("Profit for the group's owners,1500.00,160.00,0.00,1660.00")
-    expect admin().get(path).header("content-disposition").contains(`"hq-2027-01-to-2027-02.csv"`)
+    expect admin()
+      .get("{two_months}/csv{hide_zeros}")
+      .header("content-disposition")
+      .contains(`"hq-2027-01-to-2027-02.csv"`)
 
     add_lines("hq", "2027-02", [line(:expense, "Avocats", -39.99)])
-    expect rows_at(path).has("Legal,-0.01,0.00,0.00,-0.01")
+    expect csv_rows(two_months, hide_zeros).has("Legal,-0.01,0.00,0.00,-0.01")
   })
 }
 
@@ -239,8 +336,8 @@ fn recharge_advice() {
 test "a month's short CSV keeps a recharge, though its total is zero" {
   with_spare_headings(() => {
     recharge_advice()
-    expect rows_at("{january_report}/csv").has("Legal,100.00,-100.00,0.00,0.00")
-    expect rows_at(short_january).has("Legal,100.00,-100.00,0.00,0.00")
+    expect csv_rows(january_report).has("Legal,100.00,-100.00,0.00,0.00")
+    expect csv_rows(january_report, hide_zeros).has("Legal,100.00,-100.00,0.00,0.00")
   })
 }
 
@@ -254,7 +351,7 @@ test "a month's short CSV shows a fee between members, as the period of that mon
     add_lines("uk", "2027-01", [line(:expense, "Fees", 80, "hq")])
     if each(false, true) { expect post_finalize(january_report).status() == 201 }
 
-    rows = rows_at(short_january)
+    rows = csv_rows(january_report, hide_zeros)
     expect rows[1..7] == [
       "Fees earned,100.00,0.00,-100.00,0.00",
       "Sales,1000.00,250.00,-250.00,1000.00",
@@ -263,7 +360,7 @@ test "a month's short CSV shows a fee between members, as the period of that mon
       "Fees paid,0.00,-100.00,100.00,0.00",
       "Total expenses,-250.00,-250.00,350.00,-150.00",
     ]
-    expect rows[1..] == rows_at("{just_january}/csv?zeros=hide")[1..]
+    expect rows[1..] == csv_rows(one_month, hide_zeros)[1..]
   })
 }
 
@@ -272,18 +369,18 @@ test "a heading stays if two companies' figures cancel, and goes if one company'
     map("uk", `{"Grants":"grants"}`)
     add_lines("hq", "2027-01", [line(:income, "Aides", 50)])
     add_lines("uk", "2027-01", [line(:income, "Grants", -40)])
-    expect rows_at(short_january).has("Grants,50.00,-50.00,0.00,0.00")
+    expect csv_rows(january_report, hide_zeros).has("Grants,50.00,-50.00,0.00,0.00")
 
     set("/companies/uk/submissions/2027-01", uk_figures)
     add_lines("hq", "2027-01", [line(:income, "Aides", 50), line(:expense, "Aides", 50)])
-    expect not has_row(rows_at(short_january), "Grants")
+    expect not has_row(csv_rows(january_report, hide_zeros), "Grants")
   })
 }
 
 test "a period's short CSV keeps a row that its columns need to add down" {
   with_spare_headings(() => {
     recharge_advice()
-    expect rows_at("{just_january}/csv?zeros=hide")[1..7] == [
+    expect csv_rows(one_month, hide_zeros)[1..7] == [
       "Sales,1000.00,250.00,-250.00,1000.00",
       "Total income,1000.00,250.00,-250.00,1000.00",
       "Costs,-250.00,-150.00,250.00,-150.00",
@@ -293,7 +390,7 @@ test "a period's short CSV keeps a row that its columns need to add down" {
     ]
 
     map("hq", `{"Reprise":"grants"}`)
-    rows = rows_at("{just_january}/csv?zeros=hide")
+    rows = csv_rows(one_month, hide_zeros)
     expect rows.has("Grants,100.00,0.00,-100.00,0.00")
       and rows.has("Legal,0.00,-100.00,100.00,0.00")
   })
@@ -302,7 +399,7 @@ test "a period's short CSV keeps a row that its columns need to add down" {
 test "a short CSV is refused for a bad value, an accountant or a missing submission" {
   with_spare_headings(() => {
     ann = add_accountant("ann", ["hq"])
-    for report in [january_report, just_january] {
+    for report in [january_report, one_month] {
       for query in [
         "zeros=yes", "zeros=HIDE", "zeros=", "zeros", "zeros=hide&zeros=yes", "zeros=%ff",
       ] {
@@ -316,7 +413,7 @@ test "a short CSV is refused for a bad value, an accountant or a missing submiss
     }
 
     expect admin().delete("/companies/uk/submissions/2027-01").status() == 204
-    for report in [january_report, just_january] {
+    for report in [january_report, one_month] {
       refusal = admin().get("{report}/csv?zeros=hide")
       expect refusal.status() == 409 and refusal.body == admin().get(report).body
       expect refusal.contains(`"submissions":["uk"]`)
@@ -332,29 +429,24 @@ fn rename(company: Str, name: Str) {
   set("/companies/{company}", json.object().put("name", name).put("currency", currency).finish())
 }
 
-// Returns the first row, without its title.
-fn titles_at(report: Str) -> List<Text> {
-  copy csv.rows(admin().get("{report}/csv").body, ',')[0][1..]
-}
-
 test "if two companies have one name, every company in the CSV has its code" {
   with_first_month(() => {
     for company in ["hq", "uk"] { rename(company, "Acme") }
     set_purchase("2027-01", "240")
-    for report in [january_report, just_january] {
-      expect titles_at(report) == ["Acme (hq)", "Acme (uk)", "Removals", "Total"]
-      expect rows_at("{report}/csv")[10..] == ["Acme (uk),Acme (hq),250.00,240.00,10.00"]
+    for report in [january_report, one_month] {
+      expect csv_rows(report)[0].ends_with(" in EUR,Acme (hq),Acme (uk),Removals,Total")
+      expect csv_rows(report)[10..] == ["Acme (uk),Acme (hq),250.00,240.00,10.00"]
     }
 
     rename("de", "Acme GmbH")
     set_owner("de", "2027-01", "hq", 100)
     expect submit("de", "EUR", []).status() == 204
-    for report in [january_report, just_january] {
-      expect titles_at(report)[..3] == ["Acme (hq)", "Acme GmbH (de)", "Acme (uk)"]
+    for report in [january_report, one_month] {
+      expect csv_rows(report)[0].contains(" in EUR,Acme (hq),Acme GmbH (de),Acme (uk),")
       expect admin().get(report).text_at("statement.columns.0.name") == "Acme"
     }
 
-    expect titles_at("/groups/uk/statements/2027-01") == ["Acme", "Removals", "Total"]
+    expect csv_rows(report_for("2027-01", "uk"))[0].ends_with(" in GBP,Acme,Removals,Total")
   })
 }
 
@@ -364,11 +456,11 @@ test "codes go by the names in that CSV, which a final month keeps and a period 
     expect post_finalize(january_report).status() == 201
     rename("uk", "Acme Ltd")
     fill_month("2027-02")
-    for report in [january_report, just_january] {
-      expect titles_at(report)[..2] == ["Acme SA (hq)", "Acme SA (uk)"]
+    for report in [january_report, one_month] {
+      expect csv_rows(report)[0].contains(" in EUR,Acme SA (hq),Acme SA (uk),")
     }
 
-    expect titles_at("/groups/hq/periods/2027-01/2027-02")[..2] == ["Acme SA", "Acme Ltd"]
+    expect csv_rows(two_months)[0].contains(" in EUR,Acme SA,Acme Ltd,")
   })
 }
 
@@ -381,9 +473,8 @@ test "a period shows codes for two companies with one name that were never membe
       set("/companies/{company}/submissions/2027-02", `{"currency":"EUR","lines":[]}`)
     }
 
-    expect titles_at(january_report)[..2] == ["Acme SA", "Acme Ltd"]
-    expect titles_at("/groups/hq/periods/2027-01/2027-02")[..3]
-      == ["Acme SA (hq)", "Acme Ltd (de)", "Acme Ltd (uk)"]
+    expect csv_rows(january_report)[0].contains(" in EUR,Acme SA,Acme Ltd,")
+    expect csv_rows(two_months)[0].contains(" in EUR,Acme SA (hq),Acme Ltd (de),Acme Ltd (uk),")
   })
 }
 

@@ -7,33 +7,11 @@ import server/test_db
 import ./database
 import ./main
 import ./scenes {
-  add_accountant, add_company, add_headings, admin, fingerprint_at, hq_figures, january_report, map,
-  post_finalize, report_for, set, set_owner, set_purchase, submit, test_keys, uk_figures,
-  with_first_month, with_server,
+  add_accountant, admin, fingerprint_at, hq_figures, january_report, map, post_finalize, report_for,
+  set, set_owner, set_purchase, submit, test_keys, uk_figures, with_first_month, with_group,
 }
 
 with scenarios, Keys, keys.KeyChecks = test_keys()
-
-// hq owns 80% of uk, which owns 75% of shop. uk sells to both, and to an outsider.
-fn with_group(scene: fn()) {
-  with_server(() => {
-    add_headings()
-    for (code, currency) in [("hq", "EUR"), ("uk", "GBP"), ("shop", "GBP"), ("other", "USD")] {
-      add_company(code, currency)
-      map(code, `{"Sold":"sales","Bought":"costs"}`)
-    }
-
-    set_owner("uk", "2026-01", "hq", 80)
-    set_owner("shop", "2027-01", "uk", 75)
-    set("/rates/2027-01/GBP/EUR", `{"rate":1.25}`)
-    expect submit("hq", "EUR", ["Sold 1000", "Bought 250 uk"]).status() == 204
-    expect submit("uk", "GBP", ["Sold 200 hq", "Sold 40 shop", "Sold 8 other", "Bought 120"])
-        .status()
-      == 204
-    expect submit("shop", "GBP", ["Sold 100", "Bought 40 uk"]).status() == 204
-    scene()
-  })
-}
 
 fn row_at(path: Str, row: Str) -> Text { admin().get(path).json_at("statement.{row}") }
 
@@ -116,30 +94,6 @@ test "only a controller sees a statement" {
   with_group(() => {
     expect add_accountant("ann", ["hq", "uk", "shop"]).get(january_report).status() == 403
     expect admin().get("/groups/nowhere/statements/2027-01").status() == 404
-  })
-}
-
-fn downloaded(path: Str) -> List<Text> {
-  text = admin().get("{path}/csv").body.trim_prefix("\u{feff}")
-  text.lines().map(line => line.replace(`"`, ""))
-}
-
-test "the table can be downloaded as CSV, in which no name is a formula" {
-  with_group(() => {
-    set("/headings/costs", `{"name":"=1+1","kind":"expense"}`)
-    expect downloaded(january_report) == [
-      "Draft for 2027-01 in EUR,hq,shop,uk,Removals,Total",
-      "Sales,1000.00,125.00,310.00,-300.00,1135.00",
-      "Total income,1000.00,125.00,310.00,-300.00,1135.00",
-      "'=1+1,-250.00,-50.00,-150.00,300.00,-150.00",
-      "Total expenses,-250.00,-50.00,-150.00,300.00,-150.00",
-      "Profit,750.00,75.00,160.00,0.00,985.00",
-      "Less minority owners,0.00,-30.00,-32.00,0.00,-62.00",
-      "Profit for the group's owners,750.00,45.00,128.00,0.00,923.00",
-    ]
-    expect post_finalize(january_report).status() == 201
-    expect downloaded(january_report)[0] == "Final for 2027-01 in EUR,hq,shop,uk,Removals,Total"
-    expect admin().get("/groups/hq/statements/2027-02/csv").status() == 409
   })
 }
 
