@@ -326,22 +326,31 @@ test "a period's short CSV goes by its own figures, whatever its months show" {
   })
 }
 
-// hq charges uk for advice, and both book it under Legal.
-fn recharge_advice() {
-  map("uk", `{"Advice":"legal"}`)
-  add_lines("hq", "2027-01", [line(:income, "Reprise", 100, "uk")])
-  add_lines("uk", "2027-01", [line(:expense, "Advice", 80, "hq")])
-}
-
-test "a month's short CSV keeps a recharge, though its total is zero" {
+// hq charges uk for advice. Both book it under Legal at first, and then hq books it under Grants.
+test "a short CSV keeps a recharge though its total is zero, so that its columns add down" {
   with_spare_headings(() => {
-    recharge_advice()
-    expect csv_rows(january_report).has("Legal,100.00,-100.00,0.00,0.00")
-    expect csv_rows(january_report, hide_zeros).has("Legal,100.00,-100.00,0.00,0.00")
+    report = each(january_report, one_month)
+    map("uk", `{"Advice":"legal"}`)
+    add_lines("hq", "2027-01", [line(:income, "Reprise", 100, "uk")])
+    add_lines("uk", "2027-01", [line(:expense, "Advice", 80, "hq")])
+    expect csv_rows(report).has("Legal,100.00,-100.00,0.00,0.00")
+    expect csv_rows(report, hide_zeros)[1..7] == [
+      "Sales,1000.00,250.00,-250.00,1000.00",
+      "Total income,1000.00,250.00,-250.00,1000.00",
+      "Costs,-250.00,-150.00,250.00,-150.00",
+      "Legal,100.00,-100.00,0.00,0.00",
+      "Total expenses,-150.00,-250.00,250.00,-150.00",
+      "Profit,850.00,0.00,0.00,850.00",
+    ]
+
+    map("hq", `{"Reprise":"grants"}`)
+    rows = csv_rows(report, hide_zeros)
+    expect rows.has("Grants,100.00,0.00,-100.00,0.00")
+      and rows.has("Legal,0.00,-100.00,100.00,0.00")
   })
 }
 
-test "a month's short CSV shows a fee between members, as the period of that month does" {
+test "a short CSV keeps a fee between members, in a draft and once it's final" {
   with_spare_headings(() => {
     set("/headings/fees", `{"name":"Fees earned","kind":"income"}`)
     set("/headings/fees_paid", `{"name":"Fees paid","kind":"expense"}`)
@@ -374,25 +383,6 @@ test "a heading stays if two companies' figures cancel, and goes if one company'
     set("/companies/uk/submissions/2027-01", uk_figures)
     add_lines("hq", "2027-01", [line(:income, "Aides", 50), line(:expense, "Aides", 50)])
     expect not has_row(csv_rows(january_report, hide_zeros), "Grants")
-  })
-}
-
-test "a period's short CSV keeps a row that its columns need to add down" {
-  with_spare_headings(() => {
-    recharge_advice()
-    expect csv_rows(one_month, hide_zeros)[1..7] == [
-      "Sales,1000.00,250.00,-250.00,1000.00",
-      "Total income,1000.00,250.00,-250.00,1000.00",
-      "Costs,-250.00,-150.00,250.00,-150.00",
-      "Legal,100.00,-100.00,0.00,0.00",
-      "Total expenses,-150.00,-250.00,250.00,-150.00",
-      "Profit,850.00,0.00,0.00,850.00",
-    ]
-
-    map("hq", `{"Reprise":"grants"}`)
-    rows = csv_rows(one_month, hide_zeros)
-    expect rows.has("Grants,100.00,0.00,-100.00,0.00")
-      and rows.has("Legal,0.00,-100.00,100.00,0.00")
   })
 }
 
