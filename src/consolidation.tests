@@ -1,34 +1,11 @@
 import ./ownership
+import ./samples { books_of, consolidated, line, member, purchase, sale }
 import ./terms { Amount }
 
-fn member(code: Code, currency: Currency, share: Share, lines: List<Line>?) -> Member {
-  mappings: Mappings = Map.of_pairs([("Sold", "sales"), ("Rebate", "costs"), ("Bought", "costs")])
-  Member { company: Company { code, name: code, currency }, share, lines, mappings }
-}
-
-fn line(kind: Kind, heading: LocalHeading, amount: Amount, counterparty: Code? = none) -> Line {
-  Line { kind, heading, amount, counterparty }
-}
-
-fn books_of(members: List<Member>, pound: Rate = 1.25) -> Books {
-  headings = [
-    Heading { code: "sales", name: "Sales", kind: :income },
-    Heading { code: "costs", name: "Costs", kind: :expense },
-  ]
-  var rates = Map<Currency, Rate>()
-  rates["GBP"] = pound
-  Books { currency: "EUR", headings, members, rates }
-}
-
-fn statement(books: Books) -> Statement {
-  :complete(found) = consolidate(books) else panic("the test's books are complete")
-  found
-}
-
 test "a parent and a foreign subsidiary, worked by hand" {
-  found = statement(books_of([
-    member("hq", "EUR", 100, [line(:income, "Sold", 1000), line(:expense, "Bought", 250, "uk")]),
-    member("uk", "GBP", 80, [line(:income, "Sold", 200, "hq"), line(:expense, "Bought", 120)]),
+  found = consolidated(books_of([
+    member("hq", [sale(1000), purchase(250, "uk")]),
+    member("uk", [sale(200, "hq"), purchase(120)], "GBP", share: 80),
   ]))
   expect found.rows.map(row => row.figures)
     == [Figures([1000, 250], -250), Figures([-250, -150], 250)]
@@ -39,28 +16,25 @@ test "a parent and a foreign subsidiary, worked by hand" {
 }
 
 test "income under an expense heading lowers the expense, and keeps the profit" {
-  lines = [line(:expense, "Bought", 100), line(:income, "Rebate", 5)]
-  found = statement(books_of([member("hq", "EUR", 100, lines)]))
+  lines = [purchase(100), line(:income, "Rebate", 5)]
+  found = consolidated(books_of([member("hq", lines)]))
   expect (found.income.total, found.expenses.total, found.profit.total) == (0, -95, -95)
 }
 
 test "a cost that's passed on to a member is only charged to its minority once" {
   // hq pays the rent, and books uk's part of it as a lower expense and not as a sale.
-  found = statement(books_of([
-    member("hq", "EUR", 100, [line(:expense, "Bought", 300), line(:expense, "Bought", -100, "uk")]),
-    member("uk", "EUR", 80, [line(:income, "Sold", 500), line(:expense, "Bought", 100, "hq")]),
+  found = consolidated(books_of([
+    member("hq", [purchase(300), purchase(-100, "uk")]),
+    member("uk", [sale(500), purchase(100, "hq")], share: 80),
   ]))
   expect found.profit == Figures([-200, 400], 0)
   expect found.minority == Figures([0, -80], 0)
 }
 
 test "a minority has no share of a rebate that the buyer books as income" {
-  found = statement(books_of([
-    member("hq", "EUR", 100, [
-      line(:expense, "Bought", 100, "uk"),
-      line(:income, "Rebate", 10, "uk"),
-    ]),
-    member("uk", "EUR", 80, [line(:income, "Sold", 90, "hq")]),
+  found = consolidated(books_of([
+    member("hq", [purchase(100, "uk"), line(:income, "Rebate", 10, "uk")]),
+    member("uk", [sale(90, "hq")], share: 80),
   ]))
   expect found.profit == Figures([-90, 90], 0)
   expect found.minority == Figures([0, -18], 0)
@@ -68,9 +42,9 @@ test "a minority has no share of a rebate that the buyer books as income" {
 
 test "all that's missing is listed, each thing once" {
   outcome = consolidate(books_of([
-    member("hq", "EUR", 100, [line(:income, "Odd", 0), line(:income, "Odd", 1, "us")]),
-    member("us", "USD", 100, none),
-    member("idle", "USD", 100, some([])),
+    member("hq", [line(:income, "Odd", 0), line(:income, "Odd", 1, "us")]),
+    member("us", none, "USD"),
+    member("idle", some([]), "USD"),
   ]))
   expect outcome == :incomplete(Missing {
     submissions: ["us"],
@@ -80,12 +54,12 @@ test "all that's missing is listed, each thing once" {
 }
 
 test "figures at the limit add up, and a cent more is refused" {
-  sale = line(each(Kind.all), "Sold", 500_000_000_000_000, each(none, some("hq")))
-  seller = member("uk", "GBP", each(0, 100), [sale])
-  found = statement(books_of([member("hq", "EUR", 100, some([])), seller], 20))
+  largest = line(each(Kind.all), "Sold", 500_000_000_000_000, each(none, some("hq")))
+  seller = member("uk", [largest], "GBP", each(0, 100))
+  found = consolidated(books_of([member("hq", some([])), seller], 20))
   expect found.profit.companies[1].abs() == max_gross
 
-  parent = member("hq", "EUR", 100, [line(:expense, "Bought", 0.01)])
+  parent = member("hq", [purchase(0.01)])
   expect consolidate(books_of([parent, seller], 20)) fails TooLarge {}
 }
 
@@ -111,9 +85,9 @@ test "no books within the limit make a statement panic" (entries: List<Entry>, h
     })
 
     share = Share.of(ownership.FinePoints(percent)) else never
-    members.push(member(codes[at], "GBP", share, lines))
+    members.push(member(codes[at], lines, "GBP", share))
   }
 
-  found = statement(books_of(members, 20))
+  found = consolidated(books_of(members, 20))
   expect found.income.total + found.expenses.total == found.owners.total - found.minority.total
 }

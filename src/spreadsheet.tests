@@ -2,14 +2,14 @@ import json
 import keys
 import time { YearMonth }
 import server/scenarios
-import ./consolidation { Books, Company, Heading, Member }
+import ./samples { books_of, consolidated, line, member, sale }
 import ./scenes {
   add_accountant, admin, book_purchases_late, delete, february_report, fill_month, fingerprint_at,
   first_quarter, hq_figures, january_report, map, one_month, post_finalize, quarter, report_for,
   set, set_owner, set_purchase, submit, test_keys, two_months, uk_figures, with_first_month,
   with_group, with_quarter,
 }
-import ./terms { Amount, Line, LocalHeading }
+import ./terms { Line }
 
 with scenarios, Keys, keys.KeyChecks = test_keys()
 
@@ -206,16 +206,12 @@ fn with_spare_headings(scene: fn()) {
   })
 }
 
-fn line(kind: Kind, heading: LocalHeading, amount: Amount, counterparty: Code? = none) -> Text {
-  json.encode(Line { kind, heading, amount, counterparty })
-}
-
 // Submits a company's figures from the first month, with more lines.
-fn add_lines(company: Str, month: Str, lines: [Text]) {
+fn add_lines(company: Str, month: Str, lines: [Line]) {
   figures = if company == "hq" { hq_figures() } else { uk_figures }
   set(
     "/companies/{company}/submissions/{month}",
-    figures.trim_suffix("]}") + "," + lines.join(",") + "]}",
+    figures.trim_suffix("]}") + "," + lines.map(added => json.encode(added)).join(",") + "]}",
   )
 }
 
@@ -484,19 +480,12 @@ const awkward_names: List<Name> = [
 // Each company sells to the one before it, who reports nothing. The first sells to the last.
 fn statement_for(names: [Name]) -> Statement {
   members = List.filled_by(names.size, at => {
-    buyer = "c{(at - 1).floor_mod(names.size)}"
-    Member {
-      company: Company { code: "c{at}", name: names[at], currency: "EUR" },
-      share: 100,
-      lines: [Line { kind: :income, heading: "Sold", amount: 1, counterparty: buyer }],
-      mappings: Map.of_pairs([("Sold", "sales")]),
-    }
+    var seller = member("c{at}", [sale(1, "c{(at - 1).floor_mod(names.size)}")])
+    seller.company.name = names[at]
+    seller
   })
 
-  headings = [Heading { code: "sales", name: "Sales", kind: :income }]
-  books = Books { currency: "EUR", headings, members, rates: Map() }
-  :complete(statement) = consolidation.consolidate(books) else panic("the books are complete")
-  statement
+  consolidated(books_of(members))
 }
 
 type Picks = List<u8> where 2 <= it.size <= 6

@@ -1,71 +1,55 @@
-import ./consolidation { Books, Company, Member }
-import ./postings { Mappings }
+import ./consolidation { Member }
+import ./samples { books_of, consolidated, line, member, sale }
 import ./terms { Amount, Line }
 
-// A member in pounds. Each is worth 100 euros, so that one line can reach the limit.
-fn member(code: Code, lines: List<Line>, currency: Currency = "GBP") -> Member {
-  mappings: Mappings = Map.of_pairs([("Sold", "sales")])
-  Member { company: Company { code, name: code, currency }, share: 100, lines, mappings }
-}
-
+// A pound is worth 100 euros here, so that one line can reach the limit.
 const limit_in_pounds: Amount = 100_000_000_000_000
 
-fn sale(amount: Amount, counterparty: Code? = none) -> Line {
-  Line { kind: :income, heading: "Sold", amount, counterparty }
-}
+fn in_pounds(code: Code, lines: List<Line>) -> Member { member(code, lines, "GBP") }
 
 fn month_of(members: List<Member>) -> Month {
-  var rates = Map<Currency, Rate>()
-  rates["GBP"] = 100
-  headings = [Heading { code: "sales", name: "Sales", kind: :income }]
-  :complete(statement) = consolidation.consolidate(Books {
-    currency: "EUR",
-    headings,
-    members,
-    rates,
-  }) else panic("the test's books are complete")
-
+  statement = consolidated(books_of(members, pound: 100))
   Month { month: YearMonth { year: 2027, month: 1 }, statement }
 }
 
 test "a figure may be 10^16 in size, and not a cent more" {
   sign = each(1, -1)
-  largest = month_of([member("a", [sale(limit_in_pounds * sign)])])
+  largest = month_of([in_pounds("a", [sale(limit_in_pounds * sign)])])
   expect add_up([largest], "a").profit.total == max_figure * sign
 
   // Here only the total is too large.
-  cent = month_of([member("b", [sale(Money.units(sign))], "EUR")])
+  cent = month_of([member("b", [sale(Money.units(sign))])])
   expect add_up([largest, cent], "a") fails TooLarge {}
 }
 
 test "a company's figure or the removals may be too large, though the total isn't" {
   (gain, loss) = (sale(limit_in_pounds), sale(-limit_in_pounds))
-  offset = [member("a", [gain]), member("a", [gain]), member("b", [loss])]
+  offset = [in_pounds("a", [gain]), in_pounds("a", [gain]), in_pounds("b", [loss])]
   expect add_up(offset.map(only => month_of([only])), "a") fails TooLarge {}
 
-  a_sells = month_of([member("a", [sale(limit_in_pounds, "b")]), member("b", [])])
-  b_sells = month_of([member("a", []), member("b", [sale(limit_in_pounds, "a")])])
+  a_sells = month_of([in_pounds("a", [sale(limit_in_pounds, "b")]), in_pounds("b", [])])
+  b_sells = month_of([in_pounds("a", []), in_pounds("b", [sale(limit_in_pounds, "a")])])
   expect add_up([a_sells, b_sells], "a") fails TooLarge {}
 }
 
 test "a sum may pass the limit on the way, and a year that would overflow is refused" {
-  gain = month_of([member("a", [sale(limit_in_pounds)])])
-  loss = month_of([member("a", [sale(-limit_in_pounds)])])
+  gain = month_of([in_pounds("a", [sale(limit_in_pounds)])])
+  loss = month_of([in_pounds("a", [sale(-limit_in_pounds)])])
   expect add_up(List.filled(6, gain) + List.filled(6, loss), "a").profit == Figures([0], 0)
   expect add_up(List.filled(12, gain), "a") fails TooLarge {}
 
-  one_each = List.filled_by(12, at => month_of([member("c{at}", [sale(limit_in_pounds)])]))
+  one_each = List.filled_by(12, at => month_of([in_pounds("c{at}", [sale(limit_in_pounds)])]))
   expect add_up(one_each, "c0") fails TooLarge {}
 }
 
 // In this month, a sells to b or c, who reports nothing.
 fn unanswered(amount: Amount, buyer: Code) -> Month {
-  month_of([member("a", [sale(amount, buyer)]), member("b", []), member("c", [])])
+  month_of([in_pounds("a", [sale(amount, buyer)]), in_pounds("b", []), in_pounds("c", [])])
 }
 
 // In this one, b buys from a, who reports nothing.
 fn unbilled(amount: Amount) -> Month {
-  month_of([member("a", []), member("b", [Line { ..sale(amount, "a"), kind: :expense }])])
+  month_of([in_pounds("a", []), in_pounds("b", [line(:expense, "Sold", amount, "a")])])
 }
 
 test "unmatched trade or its difference may be too large, though the table isn't" {
@@ -76,7 +60,7 @@ test "unmatched trade or its difference may be too large, though the table isn't
 }
 
 test "sums that agree aren't shown, so they can be over the limit" {
-  outside = [member("a", [sale(-limit_in_pounds)]), member("b", [sale(limit_in_pounds)])]
+  outside = [in_pounds("a", [sale(-limit_in_pounds)]), in_pounds("b", [sale(limit_in_pounds)])]
   months = List.filled(2, unanswered(limit_in_pounds, "b"))
     + List.filled(2, unbilled(limit_in_pounds))
     + outside.map(only => month_of([only]))
