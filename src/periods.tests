@@ -2,9 +2,9 @@ import keys
 import tasks
 import server/scenarios { Reply, anonymous, kill, set_peer, start, wait }
 import ./scenes {
-  add_accountant, admin, book_purchases_late, de_figures, delete, first_quarter, hq_figures, map,
-  post_finalize, quarter, report_for, set, set_owner, set_purchase, test_keys, uk_figures,
-  with_quarter,
+  add_accountant, admin, book_purchases_late, de_figures, delete, february_report, fill_month,
+  first_quarter, hq_figures, january_report, map, post_finalize, quarter, report_for, set,
+  set_owner, set_purchase, test_keys, two_months, uk_figures, with_first_month, with_quarter,
 }
 
 with scenarios, Keys, keys.KeyChecks = test_keys()
@@ -81,6 +81,19 @@ test "only a controller sees a period, and its head and months have to exist" {
       expect admin().get("/groups/hq/periods/2027-01/2027-13{format}").status() == 404
       expect admin().get("/groups/nobody/periods/2027-01/2027-03{format}").status() == 404
     }
+  })
+}
+
+test "a reversed period is refused before an unknown head is, but after a bad zeros" {
+  with_first_month(() => {
+    reversed = "/groups/nobody/periods/2027-03/2027-01"
+    for format in ["", "/csv"] {
+      refusal = admin().get(reversed + format)
+      expect refusal.status() == 400 and refusal.text_at("code") == "bad_period"
+    }
+
+    bad_zeros = admin().get("{reversed}/csv?zeros=yes")
+    expect bad_zeros.status() == 400 and bad_zeros.text_at("field") == "zeros"
   })
 }
 
@@ -266,6 +279,37 @@ test "a period is refused if it would show a figure over 10^16, though no month 
 
     // An incomplete period shows no figures.
     expect get_period("2027-01", "2027-04").text_at("status") == "incomplete"
+  })
+}
+
+fn expect_too_large(replies: [Reply], message: Str) {
+  for reply in replies {
+    expect reply.status() == 422 and reply.text_at("code") == "too_large"
+    expect reply.text_at("error") == message
+  }
+}
+
+test "a refusal says whether it's a month or the months' sum that's too large" {
+  with_first_month(() => {
+    for month in ["2027-01", "2027-02"] {
+      fill_month(month)
+      set("/rates/{month}/GBP/EUR", `{"rate":100000000}`)
+      set("/companies/uk/submissions/{month}", uk_figures.replace("120", "60000000"))
+    }
+
+    expect admin().get(january_report).text_at("status") == "draft"
+    expect_too_large(
+      [admin().get(two_months), admin().get("{two_months}/csv")],
+      "The months add up to a figure that's too large for a statement. Ask for fewer months.",
+    )
+
+    set("/companies/uk/submissions/2027-02", uk_figures.replace("120", "100000000"))
+    for report in [february_report, two_months] {
+      expect_too_large(
+        [admin().get(report), admin().get("{report}/csv"), post_finalize(february_report)],
+        "The translated figures are too large for a statement. Check the rates and the amounts.",
+      )
+    }
   })
 }
 

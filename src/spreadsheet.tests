@@ -113,6 +113,27 @@ test "no seller's or buyer's name is a formula in the CSV" {
   })
 }
 
+test "a name that a spreadsheet would convert is only marked in the first column" {
+  with_first_month(() => {
+    set_purchase("2027-01", "240")
+    (company, titles, parties) =
+      each(("uk", "Acme SA,007", "'007,Acme SA"), ("hq", "007,Acme Ltd", "Acme Ltd,007"))
+    rename(company, "007")
+    rows = csv_rows(january_report)
+    expect rows[0] == "Draft for 2027-01 in EUR,{titles},Removals,Total"
+    expect rows[10] == "{parties},250.00,240.00,10.00"
+  })
+}
+
+test "a company that's held at 50% has no column, and trade with it isn't removed" {
+  with_first_month(() => {
+    set_owner("uk", "2027-01", "hq", 50)
+    rows = csv_rows(january_report)
+    expect rows[0] == "Draft for 2027-01 in EUR,Acme SA,Removals,Total"
+    expect rows.has("Costs,-250.00,0.00,-250.00") and rows.has("Profit,750.00,0.00,750.00")
+  })
+}
+
 // ## A period
 
 test "a period's CSV is laid out as a month's is" {
@@ -170,6 +191,22 @@ test "a period's CSV says that Sold and Bought leave out the months that agree" 
     ]
     expect csv_rows(february_report)[9..]
       == ["Unmatched trade: seller,Buyer,Sold,Bought,Difference", trade]
+  })
+}
+
+test "a reused heading code has its latest name in a period, and its own in a final month" {
+  with_first_month(() => {
+    fill_month("2027-02")
+    expect post_finalize(january_report).status() == 201
+    set("/headings/other", `{"name":"Other","kind":"expense"}`)
+    map("hq", `{"Achats":"other"}`)
+    map("uk", `{"Wages":"other"}`)
+    delete("/headings/costs")
+    set("/headings/costs", `{"name":"Legal costs","kind":"expense"}`)
+
+    expect csv_rows(two_months)[3..5]
+      == ["Legal costs,-250.00,-150.00,250.00,-150.00", "Other,-250.00,-150.00,250.00,-150.00"]
+    for report in [january_report, one_month] { expect csv_rows(report)[1..] == first_month_rows }
   })
 }
 
@@ -379,6 +416,16 @@ test "a heading stays if two companies' figures cancel, and goes if one company'
     set("/companies/uk/submissions/2027-01", uk_figures)
     add_lines("hq", "2027-01", [line(:income, "Aides", 50), line(:expense, "Aides", 50)])
     expect not has_row(csv_rows(january_report, hide_zeros), "Grants")
+  })
+}
+
+test "zeros can't be given twice, even with one value" {
+  with_first_month(() => {
+    fill_month("2027-02")
+    for report in [january_report, two_months] {
+      refusal = admin().get("{report}/csv?zeros=hide&zeros=hide")
+      expect refusal.status() == 400 and refusal.text_at("field") == "zeros"
+    }
   })
 }
 

@@ -7,8 +7,9 @@ import server/test_db
 import ./database
 import ./main
 import ./scenes {
-  add_accountant, admin, fingerprint_at, hq_figures, january_report, map, post_finalize, report_for,
-  set, set_owner, set_purchase, submit, test_keys, uk_figures, with_first_month, with_group,
+  add_accountant, admin, february_report, fill_month, fingerprint_at, hq_figures, january_report,
+  map, post_finalize, report_for, set, set_owner, set_purchase, submit, test_keys, uk_figures,
+  with_first_month, with_group,
 }
 
 with scenarios, Keys, keys.KeyChecks = test_keys()
@@ -87,6 +88,37 @@ test "figures that are too large are refused" {
     expect submit("shop", "GBP", ["Sold 999999999999999"]).status() == 204
     expect admin().get(january_report).status() == 422
       and post_finalize(january_report).status() == 422
+  })
+}
+
+test "a company is a member at 50.0001%, and an outsider at 50%" {
+  with_first_month(() => {
+    path = "/companies/uk/owners/2027-01"
+    refusal = admin().put(path, `{"owners":[{"owner":"hq","percent":50.00001}]}`)
+    expect refusal.status() == 400 and refusal.text_at("field") == "owners[0].percent"
+
+    set(path, `{"owners":[{"owner":"hq","percent":50.0001}]}`)
+    expect row_at(january_report, "owners")
+      == `{"companies":[750.00,50.00],"removals":0.00,"total":800.00}`
+
+    set_owner("uk", "2027-01", "hq", 50)
+    expect row_at(january_report, "profit")
+      == `{"companies":[750.00],"removals":0.00,"total":750.00}`
+  })
+}
+
+// Callers keep fingerprints, so a change to a statement's JSON would make theirs stale.
+test "a fingerprint depends on the statement alone, and not on its month" {
+  with_first_month(() => {
+    fill_month("2027-02")
+    for report in [january_report, february_report] {
+      expect fingerprint_at(report)
+        == "73b84fdc19ae3ab33fd55a843374d6fb44dfc0e2065e59f6752bce2a9accb796"
+    }
+
+    set_purchase("2027-01", "240")
+    expect fingerprint_at(january_report)
+      == "f11ed6e6c131a8c0d429d6bf83fcfc282e791a9654aae79ef4e32224bea82483"
   })
 }
 
@@ -335,6 +367,35 @@ test "a fingerprint that's misspelled or misplaced finalizes nothing" {
 
     // Some clients send an empty object with every POST.
     expect admin().post("{path}?fingerprint={latest}", `{}`).status() == 201
+  })
+}
+
+test "an incomplete month is refused before its fingerprint is, but after an unknown parameter" {
+  with_first_month(() => {
+    set("/companies/hq/submissions/2027-01", hq_figures().replace("Ventes", "ventes"))
+    report = admin().get(january_report).body
+    expect report
+      == `{"status":"incomplete","missing":{"submissions":[],"rates":[],"mappings":[{"company":"hq","heading":"ventes"}]}}`
+
+    refusal = post_finalize(january_report, "00")
+    expect refusal.status() == 409 and refusal.body == report
+    forced = admin().post("{january_report}/finalize?force=1", "")
+    expect forced.status() == 400 and forced.text_at("code") == "unknown_parameter"
+  })
+}
+
+test "unread input is refused even if the month is final, or its head is unknown" {
+  with_first_month(() => {
+    expect post_finalize(january_report).status() == 201
+    unknown = report_for("2027-01", "nobody")
+    for report in [january_report, unknown] {
+      forced = admin().post("{report}/finalize?force=1", "")
+      expect forced.status() == 400 and forced.text_at("code") == "unknown_parameter"
+    }
+
+    misplaced = admin().post("{january_report}/finalize", `{"fingerprint":"00"}`)
+    expect misplaced.status() == 400 and misplaced.text_at("code") == "unexpected_body"
+    expect post_finalize(unknown, "00").status() == 404
   })
 }
 
