@@ -10,6 +10,9 @@ limits src/main.stet
   only src/finals may use src/access.final_statements
   nobody may use db.unchecked
 
+  // Only the modules that prove what a statement shows can make one.
+  only src/consolidation, src/totals may use src/profit_table.ProfitTable.new
+
   // The library's callers go by what sign-in read before the body came, which may have been revoked.
   nobody may use http.SignedIn.admit, http.Staff.admit, http.MaybeStaff.admit
   nobody may use http.IfSignedIn.admit, verbs.HasRole.admit

@@ -7,14 +7,14 @@ import ./figures { Figures }
 import ./minority
 import ./ownership { Share }
 import ./postings { Mappings, TooLarge }
-import ./terms { Code, Currency, Kind, Line, LocalHeading, Money, Name, Rate }
+import ./profit_table { HeadingRow, ProfitTable }
+import ./terms { Code, Currency, Heading, Kind, Line, LocalHeading, Money, Name, Rate }
 import ./trades { Trade }
 import ./worksheet { Ledger }
 
 // ## What goes in
 
 pub data Company is Json, Row { code: Code, name: Name, currency: Currency }
-pub data Heading is Json, Row { code: Code, name: Name, kind: Kind }
 
 // `lines` is none until the company has submitted. An empty list is a month with nothing to report.
 pub data Member { company: Company, share: Share, lines: List<Line>?, mappings: Mappings }
@@ -132,22 +132,7 @@ pub data Column is Json {
   percent_owned: Text,
 }
 
-pub data HeadingRow is Json { heading: Heading, figures: Figures }
-
-// Each row's `companies` are in the order of `columns`.
-pub type Statement {
-  pub readonly currency: Currency,
-  pub readonly columns: List<Column>,
-  pub readonly rows: List<HeadingRow>,
-  pub readonly income: Figures,
-  pub readonly expenses: Figures,
-  pub readonly profit: Figures,
-  pub readonly minority: Figures,
-  pub readonly owners: Figures,
-  pub readonly unmatched_trade: List<Trade>,
-}
-
-pub Statement is Json { is_saved = true }
+pub type Statement = ProfitTable<Column>
 
 pub type Outcome = incomplete(Missing) | complete(Statement)
 
@@ -187,17 +172,17 @@ fn statement_of(books: Books) -> Statement {
   excess = trades.excess_by_seller(unmatched_trade, ledgers)
   proof set_aside_agrees(profit, excess, ledgers, books)
   division = minority.divide(profit, ledgers, excess)
-  Statement {
+  ProfitTable(
     currency: books.currency,
     columns: books.members.map(member => column_of(member, books)),
-    rows,
-    income,
-    expenses,
-    profit,
+    rows: rows,
+    income: income,
+    expenses: expenses,
+    profit: profit,
     minority: division.minority,
     owners: division.owners,
-    unmatched_trade,
-  }
+    unmatched_trade: unmatched_trade,
+  )
 }
 
 fn ledgers_of(books: Books) -> List<Ledger> {

@@ -8,9 +8,8 @@ import server/row
 import server/verbs { Verbs }
 import ./access { Bookkeeper, Colleague, Controller }
 import ./companies
-import ./consolidation { Heading }
 import ./postings { Mappings }
-import ./terms { Code, Kind, LocalHeading, Name }
+import ./terms { Code, Heading, Kind, LocalHeading, Name }
 
 pub fn add_routes(edit router: http.Router<access.Login>) {
   router.query("GET /headings", (_: Colleague, edit tx: Tx) => in_order(edit tx))

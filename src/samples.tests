@@ -1,8 +1,8 @@
 // Builds books and statements for the tests that need no server.
-import ./consolidation { Books, Company, Heading, Member, Statement }
+import ./consolidation { Books, Company, Member, Statement }
 import ./ownership { Share }
 import ./postings { Mappings }
-import ./terms { Amount, Code, Currency, Kind, Line, LocalHeading, Rate }
+import ./terms { Amount, Code, Currency, Heading, Kind, Line, LocalHeading, Rate }
 
 pub fn line(kind: Kind, heading: LocalHeading, amount: Amount, counterparty: Code? = none) -> Line {
   Line { kind, heading, amount, counterparty }

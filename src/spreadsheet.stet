@@ -1,8 +1,9 @@
 // A statement's table and unmatched trade as CSV, for people to open.
 import csv
 import server/http
-import ./consolidation { HeadingRow, Statement }
+import ./consolidation { Statement }
 import ./figures { Figures }
+import ./profit_table { HeadingRow }
 import ./terms { Code, Currency, Kind, Name }
 import ./totals { Totals }
 import ./trades { Trade }

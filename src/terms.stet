@@ -20,6 +20,9 @@ pub type Kind = income | expense
 pub Kind is Json
 pub Kind is Row
 
+// A heading of the group's statement, which local headings are mapped to.
+pub data Heading is Json, Row { code: Code, name: Name, kind: Kind }
+
 pub type Money = Decimal(2)
 
 // It's negative for a refund or a correction.

@@ -2,31 +2,19 @@
 // rounded again.
 import json { Json }
 import time { YearMonth }
-import ./consolidation { Heading, HeadingRow, Statement }
+import ./consolidation { Statement }
 import ./figures { Figures }
 import ./postings { TooLarge }
-import ./terms { Code, Currency, Kind, Money, Name, Rate }
+import ./profit_table { HeadingRow, ProfitTable }
+import ./terms { Code, Currency, Heading, Kind, Money, Name, Rate }
 import ./trades { Trade }
 
 pub data Month { month: YearMonth, statement: Statement }
 
 pub data Membership { month: YearMonth, rate: Rate, percent_owned: Text }
-pub data Column { code: Code, name: Name, currency: Currency, months: List<Membership> }
+pub data Column is Json { code: Code, name: Name, currency: Currency, months: List<Membership> }
 
-// Each row's `companies` are in the order of `columns`.
-pub type Totals {
-  pub readonly currency: Currency,
-  pub readonly columns: List<Column>,
-  pub readonly rows: List<HeadingRow>,
-  pub readonly income: Figures,
-  pub readonly expenses: Figures,
-  pub readonly profit: Figures,
-  pub readonly minority: Figures,
-  pub readonly owners: Figures,
-  pub readonly unmatched_trade: List<Trade>,
-}
-
-pub Totals is Json
+pub type Totals = ProfitTable<Column>
 
 pub fn add_up(months: [Month], head: Code) -> Totals {
   require not months.is_empty()
@@ -38,9 +26,9 @@ pub fn add_up(months: [Month], head: Code) -> Totals {
   claim if fails { has_large_figure(months) or has_large_trade(months) }
 
   columns = columns_of(months, head)
-  Totals {
+  ProfitTable(
     currency: months[0].statement.currency,
-    columns,
+    columns: columns,
     rows: headings_of(months).map(heading => HeadingRow {
       heading,
       figures: add_row(:heading(heading.code, heading.kind), months, columns),
@@ -51,7 +39,7 @@ pub fn add_up(months: [Month], head: Code) -> Totals {
     minority: add_row(:minority, months, columns),
     owners: add_row(:owners, months, columns),
     unmatched_trade: unmatched_in(months),
-  }
+  )
 }
 
 // The head comes first, and the others follow by their codes. Each has its latest name.
