@@ -7,7 +7,7 @@ import ./figures { Figures }
 import ./minority
 import ./ownership { Share }
 import ./postings { Mappings, TooLarge }
-import ./profit_table { HeadingRow, ProfitTable }
+import ./profit_table { CompanyColumn, HeadingRow, ProfitTable }
 import ./terms { Code, Currency, Heading, Kind, Line, LocalHeading, Money, Name, Rate }
 import ./trades { Trade }
 import ./worksheet { Ledger }
@@ -130,6 +130,10 @@ pub data Column is Json {
   currency: Currency,
   rate: Rate,
   percent_owned: Text,
+}
+
+pub Column is CompanyColumn {
+  fn code_and_name(self) -> (Code, Name) { (@code, @name) }
 }
 
 pub type Statement = ProfitTable<Column>

@@ -59,8 +59,8 @@ fn download(
   report = show(controller, edit tx, head, first, last)
   statement = report.statement else return http.json(409, json.encode(report))
   status = if report.status == :final { "Final" } else { "Draft" }
-  title = "{status} for {first} to {last}"
-  sheet = serving.yielding(() => spreadsheet.of_period(statement, title, options.zeros))
+  sheet =
+    serving.yielding(() => spreadsheet.of(statement, :period(first, last), status, options.zeros))
   sheets.download("{head}-{first}-to-{last}.csv", sheet)
 }
 

@@ -7,6 +7,9 @@ import ./trades { Trade }
 
 pub data HeadingRow is Json { heading: Heading, figures: Figures }
 
+// What a month's column and a period's have in common.
+pub trait CompanyColumn { code_and_name(self) -> (Code, Name) }
+
 // Each row's `companies` are in the order of `columns`.
 pub type ProfitTable<C> {
   pub readonly currency: Currency,

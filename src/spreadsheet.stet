@@ -1,11 +1,10 @@
 // A statement's table and unmatched trade as CSV, for people to open.
 import csv
+import time { YearMonth }
 import server/http
-import ./consolidation { Statement }
 import ./figures { Figures }
-import ./profit_table { HeadingRow }
-import ./terms { Code, Currency, Kind, Name }
-import ./totals { Totals }
+import ./profit_table { CompanyColumn, HeadingRow, ProfitTable }
+import ./terms { Code, Kind, Name }
 import ./trades { Trade }
 
 // Whether the headings whose cells are all zero have rows.
@@ -14,73 +13,58 @@ pub type Zeros = show | hide
 pub data Options { zeros: Zeros = :show }
 pub Options is http.Query
 
-// What the CSV shows of a month's statement or a period's. `labels` is in the order of the columns.
-type Contents {
-  currency: Currency,
-  labels: Map<Code, Text>,
-  rows: [HeadingRow],
-  income: read Figures,
-  expenses: read Figures,
-  profit: read Figures,
-  minority: read Figures,
-  owners: read Figures,
-  unmatched_trade: [Trade],
-  sold_title: Str,
-  bought_title: Str,
+// The time that a report covers. A month's CSV and a period's differ only in how they're titled.
+pub type Span = month(YearMonth) | period(first: YearMonth, last: YearMonth)
+
+// Such as "2027-01", or "2027-01 to 2027-03" if `separator` is " to ".
+pub fn Span.label(self, separator: Str) -> Text {
+  match self {
+    :month(month) => "{month}"
+    :period(first, last) => "{first}{separator}{last}"
+  }
 }
 
-pub fn of(statement: Statement, title: Str, zeros: Zeros) -> csv.Writer {
+// A month in which two members agree adds nothing to a period's sums, so those aren't their whole
+// trade.
+table trade_titles(span: Span) -> (Str, Str) {
+  :month(_)     => ("Sold", "Bought")
+  :period(_, _) => ("Sold in months that differ", "Bought in months that differ")
+}
+
+pub fn of<C: CompanyColumn>(
+  statement: ProfitTable<C>,
+  span: Span,
+  status: Str,
+  zeros: Zeros,
+) -> csv.Writer {
   // Each entry of the unmatched trade is written once, in order, and no other is.
   claim write_trade.calls.size == statement.unmatched_trade.size
   claim before write_trade(_, trade, _, _) {
     statement.unmatched_trade.get(write_trade.calls.size) == some(trade)
   }
 
-  claim before write(_, contents) { are_rows_asked_for(contents.rows, statement.rows, zeros) }
-  claim before write(_, contents) { keeps_all_money(contents.rows, statement.rows) }
+  claim before write_headings(_, shown, _) { are_rows_asked_for(shown, statement.rows, zeros) }
+  claim before write_headings(_, shown, _) { keeps_all_money(shown, statement.rows) }
 
   rows = rows_to_show(statement.rows, zeros)
-  write(title, Contents {
-    currency: statement.currency,
-    labels: labels_for(Map.of(statement.columns, column => (column.code, column.name))),
-    rows,
-    income: statement.income,
-    expenses: statement.expenses,
-    profit: statement.profit,
-    minority: statement.minority,
-    owners: statement.owners,
-    unmatched_trade: statement.unmatched_trade,
-    sold_title: "Sold",
-    bought_title: "Bought",
-  })
-}
-
-pub fn of_period(statement: Totals, title: Str, zeros: Zeros) -> csv.Writer {
-  claim write_trade.calls.size == statement.unmatched_trade.size
-  claim before write_trade(_, trade, _, _) {
-    statement.unmatched_trade.get(write_trade.calls.size) == some(trade)
+  labels = labels_for(Map.of(statement.columns, column => column.code_and_name()))
+  var sheet = csv.Writer.for_people(',', [:words])
+  write_titles(edit sheet, "{status} for {span.label(" to ")} in {statement.currency}", labels)
+  write_headings(edit sheet, rows, :income)
+  write_row(edit sheet, "Total income", statement.income)
+  write_headings(edit sheet, rows, :expense)
+  write_row(edit sheet, "Total expenses", statement.expenses)
+  write_row(edit sheet, "Profit", statement.profit)
+  write_row(edit sheet, "Less minority owners", statement.minority)
+  write_row(edit sheet, "Profit for the group's owners", statement.owners)
+  if not statement.unmatched_trade.is_empty() {
+    write_unmatched(edit sheet, statement.unmatched_trade, span, labels)
   }
 
-  claim before write(_, contents) { are_rows_asked_for(contents.rows, statement.rows, zeros) }
-  claim before write(_, contents) { keeps_all_money(contents.rows, statement.rows) }
-
-  rows = rows_to_show(statement.rows, zeros)
-  write(title, Contents {
-    currency: statement.currency,
-    labels: labels_for(Map.of(statement.columns, column => (column.code, column.name))),
-    rows,
-    income: statement.income,
-    expenses: statement.expenses,
-    profit: statement.profit,
-    minority: statement.minority,
-    owners: statement.owners,
-    unmatched_trade: statement.unmatched_trade,
-
-    // A month in which two members agree adds nothing to these, so they aren't their whole trade.
-    sold_title: "Sold in months that differ",
-    bought_title: "Bought in months that differ",
-  })
+  sheet
 }
+
+// ## Which rows are shown
 
 // Every column has to add down, so a total of zero isn't enough to leave a row out.
 fn rows_to_show(rows: [HeadingRow], zeros: Zeros) -> List<HeadingRow> {
@@ -112,6 +96,8 @@ spec fn cell_at(figures: Figures, at: Size) -> Int {
 spec fn column_sum(rows: [HeadingRow], kind: Kind, at: Size) -> Int {
   rows.sum(row => if row.heading.kind == kind { cell_at(row.figures, at) } else { 0 })
 }
+
+// ## The companies' labels
 
 // If any name repeats, all get their codes, since a plain name could match another's label.
 fn labels_for(names: Map<Code, Name>) -> Map<Code, Text> {
@@ -160,30 +146,21 @@ spec fn tells_apart(labels: Map<Code, Text>) -> Bool {
   }
 }
 
-// The title goes in the top left cell.
-fn write(title: Str, contents: Contents) -> csv.Writer {
-  proved require tells_apart(contents.labels)
+// ## Writing the cells
 
-  var sheet = csv.Writer.for_people(',', [:words])
-  sheet.write_cell("{title} in {contents.currency}")
-  for _, label in contents.labels { sheet.write_cell(label) }
+// The title goes in the top left cell. `labels` is in the order of the columns.
+fn write_titles(edit sheet: csv.Writer, title: Str, labels: Map<Code, Text>) {
+  proved require tells_apart(labels)
+
+  sheet.write_cell(title)
+  for _, label in labels { sheet.write_cell(label) }
   sheet.write_cell("Removals")
   sheet.write_cell("Total")
   sheet.end_row()
-
-  write_headings(edit sheet, contents, :income)
-  write_row(edit sheet, "Total income", contents.income)
-  write_headings(edit sheet, contents, :expense)
-  write_row(edit sheet, "Total expenses", contents.expenses)
-  write_row(edit sheet, "Profit", contents.profit)
-  write_row(edit sheet, "Less minority owners", contents.minority)
-  write_row(edit sheet, "Profit for the group's owners", contents.owners)
-  if not contents.unmatched_trade.is_empty() { write_unmatched(edit sheet, contents) }
-  sheet
 }
 
-fn write_headings(edit sheet: csv.Writer, contents: Contents, kind: Kind) {
-  for row in contents.rows {
+fn write_headings(edit sheet: csv.Writer, rows: [HeadingRow], kind: Kind) {
+  for row in rows {
     if row.heading.kind == kind { write_row(edit sheet, row.heading.name, row.figures) }
   }
 }
@@ -196,16 +173,14 @@ fn write_row(edit sheet: csv.Writer, label: Str, figures: Figures) {
   sheet.end_row()
 }
 
-fn write_unmatched(edit sheet: csv.Writer, contents: Contents) {
-  width = contents.labels.size + 3  // with the labels, the removals and the total
-  write_padded(edit sheet, [], width)
-  write_padded(
-    edit sheet,
-    ["Unmatched trade: seller", "Buyer", contents.sold_title, contents.bought_title, "Difference"],
-    width,
-  )
+fn write_unmatched(edit sheet: csv.Writer, listed: [Trade], span: Span, labels: Map<Code, Text>) {
+  proved require tells_apart(labels)
 
-  for trade in contents.unmatched_trade { write_trade(edit sheet, trade, contents.labels, width) }
+  width = labels.size + 3  // with the labels, the removals and the total
+  (sold, bought) = trade_titles(span)
+  write_padded(edit sheet, [], width)
+  write_padded(edit sheet, ["Unmatched trade: seller", "Buyer", sold, bought, "Difference"], width)
+  for trade in listed { write_trade(edit sheet, trade, labels, width) }
 }
 
 fn write_trade(edit sheet: csv.Writer, trade: Trade, labels: Map<Code, Text>, width: Int) {

@@ -2,6 +2,7 @@ import json
 import keys
 import time { YearMonth }
 import server/scenarios
+import ./consolidation { Statement }
 import ./samples { books_of, consolidated, line, member, sale }
 import ./scenes {
   add_accountant, admin, book_purchases_late, delete, february_report, fill_month, fingerprint_at,
@@ -10,6 +11,7 @@ import ./scenes {
   with_group, with_quarter,
 }
 import ./terms { Line }
+import ./totals
 
 with scenarios, Keys, keys.KeyChecks = test_keys()
 
@@ -543,11 +545,16 @@ test "every company has its own label in a CSV, and keeps its plain name if they
 ) {
   names = picks.map(pick => awkward_names[Int(pick) % awkward_names.size])
   statement = statement_for(names)
-  month = totals.Month { month: YearMonth { year: 2027, month: 1 }, statement }
+  month = YearMonth { year: 2027, month: 1 }
   var sheet = if is_period {
-    of_period(totals.add_up([month], "c0"), "Draft", :show)
+    of(
+      totals.add_up([totals.Month { month, statement }], "c0"),
+      :period(month, month),
+      "Draft",
+      :show,
+    )
   } else {
-    of(statement, "Draft", :show)
+    of(statement, :month(month), "Draft", :show)
   }
 
   rows = csv.rows(sheet.take_text(), ',')

@@ -82,9 +82,9 @@ fn download(
   sheet = match report {
     :incomplete(_) => return reply(409, report)
     :draft(draft) =>
-      serving.yielding(() => spreadsheet.of(draft.statement, "Draft for {month}", options.zeros))
+      serving.yielding(() => spreadsheet.of(draft.statement, :month(month), "Draft", options.zeros))
     :final(saved) =>
-      serving.yielding(() => spreadsheet.of(saved.statement, "Final for {month}", options.zeros))
+      serving.yielding(() => spreadsheet.of(saved.statement, :month(month), "Final", options.zeros))
   }
 
   sheets.download("{head}-{month}.csv", sheet)

@@ -5,7 +5,7 @@ import time { YearMonth }
 import ./consolidation { Statement }
 import ./figures { Figures }
 import ./postings { TooLarge }
-import ./profit_table { HeadingRow, ProfitTable }
+import ./profit_table { CompanyColumn, HeadingRow, ProfitTable }
 import ./terms { Code, Currency, Heading, Kind, Money, Name, Rate }
 import ./trades { Trade }
 
@@ -13,6 +13,10 @@ pub data Month { month: YearMonth, statement: Statement }
 
 pub data Membership { month: YearMonth, rate: Rate, percent_owned: Text }
 pub data Column is Json { code: Code, name: Name, currency: Currency, months: List<Membership> }
+
+pub Column is CompanyColumn {
+  fn code_and_name(self) -> (Code, Name) { (@code, @name) }
+}
 
 pub type Totals = ProfitTable<Column>
 
