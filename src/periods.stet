@@ -6,7 +6,6 @@ import serving
 import time { YearMonth }
 import server/db { Tx }
 import server/http
-import server/sheets
 import server/verbs { Verbs }
 import ./access { Controller }
 import ./consolidation { Missing }
@@ -29,6 +28,12 @@ data MonthStatus { month: YearMonth, status: Status, missing: Missing? = none }
 
 // While any month is incomplete there's no table, since a partial one could be taken for the whole.
 data Report is Json { status: Status, months: List<MonthStatus>, statement: Totals? }
+
+Report is spreadsheet.Downloadable {
+  Column = totals.Column
+  fn statement(self) -> read Totals? { @statement }
+  fn is_final(self) -> Bool { @status == :final }
+}
 
 // A year of a large group takes seconds to add up, so this gives other requests their turns.
 fn show(
@@ -57,11 +62,7 @@ fn download(
   options: spreadsheet.Options,
 ) -> http.Response {
   report = show(controller, edit tx, head, first, last)
-  statement = report.statement else return http.json(409, json.encode(report))
-  status = if report.status == :final { "Final" } else { "Draft" }
-  sheet =
-    serving.yielding(() => spreadsheet.of(statement, :period(first, last), status, options.zeros))
-  sheets.download("{head}-{first}-to-{last}.csv", sheet)
+  spreadsheet.download(report, head, :period(first, last), options.zeros)
 }
 
 fn months_of(first: YearMonth, last: YearMonth) -> List<YearMonth> {

@@ -1,7 +1,10 @@
 // A statement's table and unmatched trade as CSV, for people to open.
 import csv
+import json { Json }
+import serving
 import time { YearMonth }
 import server/http
+import server/sheets
 import ./figures { Figures }
 import ./profit_table { CompanyColumn, HeadingRow, ProfitTable }
 import ./terms { Code, Kind, Name }
@@ -13,11 +16,18 @@ pub type Zeros = show | hide
 pub data Options { zeros: Zeros = :show }
 pub Options is http.Query
 
+// What a download needs of a month's report or a period's. An incomplete one has no statement.
+pub trait Downloadable: Json {
+  type Column: CompanyColumn
+  statement(self) -> read ProfitTable<Self.Column>?
+  is_final(self) -> Bool
+}
+
 // The time that a report covers. A month's CSV and a period's differ only in how they're titled.
 pub type Span = month(YearMonth) | period(first: YearMonth, last: YearMonth)
 
 // Such as "2027-01", or "2027-01 to 2027-03" if `separator` is " to ".
-pub fn Span.label(self, separator: Str) -> Text {
+fn Span.label(self, separator: Str) -> Text {
   match self {
     :month(month) => "{month}"
     :period(first, last) => "{first}{separator}{last}"
@@ -31,7 +41,16 @@ table trade_titles(span: Span) -> (Str, Str) {
   :period(_, _) => ("Sold in months that differ", "Bought in months that differ")
 }
 
-pub fn of<C: CompanyColumn>(
+// The largest group's unmatched trade takes seconds to write, so this gives other requests their
+// turns.
+pub fn download(report: any Downloadable, head: Code, span: Span, zeros: Zeros) -> http.Response {
+  statement = report.statement() else return http.json(409, json.encode(report))
+  status = if report.is_final() { "Final" } else { "Draft" }
+  sheet = serving.yielding(() => sheet_of(statement, span, status, zeros))
+  sheets.download("{head}-{span.label("-to-")}.csv", sheet)
+}
+
+fn sheet_of<C: CompanyColumn>(
   statement: ProfitTable<C>,
   span: Span,
   status: Str,

@@ -547,14 +547,14 @@ test "every company has its own label in a CSV, and keeps its plain name if they
   statement = statement_for(names)
   month = YearMonth { year: 2027, month: 1 }
   var sheet = if is_period {
-    of(
+    sheet_of(
       totals.add_up([totals.Month { month, statement }], "c0"),
       :period(month, month),
       "Draft",
       :show,
     )
   } else {
-    of(statement, :month(month), "Draft", :show)
+    sheet_of(statement, :month(month), "Draft", :show)
   }
 
   rows = csv.rows(sheet.take_text(), ',')

@@ -8,7 +8,6 @@ import time { YearMonth }
 import url
 import server/db { Tx }
 import server/http
-import server/sheets
 import server/verbs { Verbs }
 import ./access { Controller }
 import ./books
@@ -27,6 +26,20 @@ pub fn add_routes(edit router: http.Router<access.Login>) {
 // While anything is missing there's no table, since a partial one could be taken for the whole.
 pub type Report = incomplete(Incomplete) | draft(Draft) | final(Final)
 Report is Json { tag = :member("status") }
+
+Report is spreadsheet.Downloadable {
+  Column = consolidation.Column
+
+  fn statement(self) -> read Statement? {
+    match self {
+      :incomplete(_) => none
+      :draft(draft) => draft.statement
+      :final(saved) => saved.statement
+    }
+  }
+
+  fn is_final(self) -> Bool { self is :final(_) }
+}
 
 pub data Incomplete { missing: Missing }
 pub data Draft { fingerprint: Text, statement: Statement }
@@ -70,7 +83,6 @@ pub fn report_on(controller: Controller, edit tx: Tx, head: Code, month: YearMon
   }
 }
 
-// The largest group's unmatched trade takes seconds to write, so that yields too.
 fn download(
   controller: Controller,
   edit tx: Tx,
@@ -79,15 +91,7 @@ fn download(
   options: spreadsheet.Options,
 ) -> http.Response {
   report = show(controller, edit tx, head, month)
-  sheet = match report {
-    :incomplete(_) => return reply(409, report)
-    :draft(draft) =>
-      serving.yielding(() => spreadsheet.of(draft.statement, :month(month), "Draft", options.zeros))
-    :final(saved) =>
-      serving.yielding(() => spreadsheet.of(saved.statement, :month(month), "Final", options.zeros))
-  }
-
-  sheets.download("{head}-{month}.csv", sheet)
+  spreadsheet.download(report, head, :month(month), options.zeros)
 }
 
 // Finalizing can't be undone, so a controller may say which draft they reviewed. They have to if it
