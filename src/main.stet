@@ -12,6 +12,7 @@ import ./access
 import ./books
 import ./companies
 import ./consolidation
+import ./finalizing
 import ./finals
 import ./database
 import ./statements
@@ -39,7 +40,7 @@ claim before finals.save(_, _, head, month, statement) inside db.change {
 
 // Nor does any route make unmatched trade final, unless it was given that statement's fingerprint.
 claim before finals.save(_, _, _, _, statement) inside db.change {
-  statement.unmatched_trade.is_empty() or statements.was_reviewed(statement)
+  statement.unmatched_trade.is_empty() or finalizing.was_reviewed(statement)
 }
 
 // The most that working out one statement may take.
@@ -60,6 +61,7 @@ fn add_routes(edit router: http.Router<access.Login>) {
   router.with(http.Options { cpu: statement_time, memory: 2 << 30, time_limit: 3m }, group => {
     stakes.add_routes(edit group)
     statements.add_routes(edit group)
+    finalizing.add_routes(edit group)
   })
 
   // A period works out its months in turn, and keeps each one's statement. slow/largest_year.sh

@@ -89,6 +89,8 @@ pub const quarter: Str = "/groups/hq/periods/2027-01/2027-03"
 
 pub fn report_for(month: Str, head: Str = "hq") -> Text { "/groups/{head}/statements/{month}" }
 
+pub fn row_at(report: Str, row: Str) -> Text { admin().get(report).json_at("statement.{row}") }
+
 pub fn fingerprint_at(report: Str) -> Text { admin().get(report).text_at("fingerprint") }
 
 pub fn post_finalize(report: Str, fingerprint: Str? = none) -> Reply {
