@@ -22,14 +22,32 @@ pub fn add_routes(edit router: http.Router<access.Login>) {
 data Reviewed { fingerprint: Text? }
 Reviewed is http.Query { null_is_none = false }
 
-fn Reviewed.check(self, statement: Statement) {
-  if @fingerprint is some(reviewed) and reviewed != fingerprint_of(statement) {
-    fail error.conflict("The statement has changed since that draft.", code: "draft_changed")
+// This is the whole rule on fingerprints. A statement that's final already needs no second review.
+fn Reviewed.check(self, statement: Statement, is_final: Bool) {
+  claim succeeds
+    == if @fingerprint is some(given) {
+      given == fingerprint_of(statement)
+    } else {
+      is_final or statement.unmatched_trade.is_empty()
+    }
+
+  match @fingerprint {
+    some(given) => if given != fingerprint_of(statement) {
+      fail error.conflict("The statement has changed since that draft.", code: "draft_changed")
+    }
+
+    // Only a person can tell which side of a disagreement is right.
+    none => if not is_final and not statement.unmatched_trade.is_empty() {
+      fail error.conflict(
+        "This draft lists unmatched trade. Review it, and send its fingerprint to finalize it.",
+        code: "unmatched_trade",
+      )
+    }
   }
 }
 
 pub spec fn was_reviewed(statement: Statement) -> Bool {
-  any Reviewed.check(reviewed, _) returned _ {
+  any Reviewed.check(reviewed, _, _) returned _ {
     reviewed.fingerprint == some(fingerprint_of(statement))
   }
 }
@@ -89,22 +107,14 @@ fn finalize(
 
   refuse_unread_input(request, body)
   if finals.find(edit tx, controller, head, month) is some(saved) {
-    reviewed.check(saved.statement)
+    reviewed.check(saved.statement, is_final: true)
     return reply(200, :final(saved))
   }
 
   match take statements.consolidate(books.load(edit tx, controller, head, month)) {
     :incomplete(missing) => reply(409, :incomplete(Incomplete { missing }))
     :complete(statement) => {
-      // Only a person can tell which side of a disagreement is right.
-      if reviewed.fingerprint is none and not statement.unmatched_trade.is_empty() {
-        fail error.conflict(
-          "This draft lists unmatched trade. Review it, and send its fingerprint to finalize it.",
-          code: "unmatched_trade",
-        )
-      }
-
-      reviewed.check(statement)
+      reviewed.check(statement, is_final: false)
       reply(201, :final(finals.save(edit tx, controller, head, month, statement)))
     }
   }
