@@ -7,6 +7,7 @@ import ./companies
 import ./consolidation { Books, Company, Member }
 import ./headings
 import ./ownership { Register, Share }
+import ./planner
 import ./postings { Mappings }
 import ./rates
 import ./stakes
@@ -14,13 +15,17 @@ import ./terms { Code, Line }
 
 // Whether the books have the head's group, each member once and with the head's share of it.
 pub spec fn are_of_group(books: Books, register: Register, head: Code) -> Bool {
-  any owned: Map<Code, Share> {
-    ownership.is_group(owned, register, head) and lists(books.members, owned)
-  }
+  lists_group(books.members, register, head)
     and consolidation.lists_each_member_once(books)
     and books.members.first() is some(first)
     and first.company.code == head
     and first.company.currency == books.currency
+}
+
+spec fn lists_group(members: [Member], register: Register, head: Code) -> Bool {
+  any owned: Map<Code, Share> {
+    ownership.is_group(owned, register, head) and lists(members, owned)
+  }
 }
 
 spec fn lists(members: [Member], owned: Map<Code, Share>) -> Bool {
@@ -64,39 +69,8 @@ pub fn load(edit tx: Tx, controller: Controller, head: Code, month: YearMonth) -
     }
   }
 
-  _ = companies.find(edit tx, head)
-  shares = ownership.shares(stakes.register(edit tx, month), head)
-  group = tx.all<Company>("select * from company where code = any({shares.keys()})")
-  submitted = Set.of(submitters(edit tx, controller, month))
-
-  allow_slow_plans(edit tx, false)
-  var members = List<Member>()
-  codes = in_column_order(shares, head)
-  for at, code in codes {
-    invariant members.size == at and every done, member in members {
-      member.company.code == codes[done] and shares.get(codes[done]) == some(member.share)
-    }
-
-    invariant every member in members {
-      (member.lines is not none) == submitted.has(member.company.code)
-    }
-
-    company =
-      group.first_where(row => row.code == code) else panic("only a registered company has owners")
-    share = shares[code]
-    members.push(
-      if submitted.has(company.code) {
-        with_lines(edit tx, controller, company, share, month)
-      } else {
-        Member { company, share, lines: none, mappings: Mappings() }
-      }
-    )
-  }
-
-  allow_slow_plans(edit tx, true)
-
-  // The loop has listed each of the group's members once.
-  prove lists(members, shares) and members.all_distinct(member => member.company.code)
+  group = find_group(edit tx, head, month)
+  members = with_submissions(edit tx, controller, group, month)
   currency = members[0].company.currency
   Books {
     currency,
@@ -104,6 +78,35 @@ pub fn load(edit tx: Tx, controller: Controller, head: Code, month: YearMonth) -
     members,
     rates: rates.into(edit tx, currency, month),
   }
+}
+
+// ## Who is in the group
+
+// Returns each member with its share, in the order of the columns, but with no lines yet.
+fn find_group(edit tx: Tx, head: Code, month: YearMonth) -> List<Member> {
+  claim if succeeds {
+    any stakes.register(_, of_month) returned register {
+      of_month == month and lists_group(result, register, head)
+    }
+  }
+
+  claim if succeeds { result.all_distinct(member => member.company.code) }
+  claim if succeeds { result.first() is some(first) and first.company.code == head }
+  claim if succeeds {
+    every member in result { member.lines is none }
+  }
+
+  _ = companies.find(edit tx, head)
+  shares = ownership.shares(stakes.register(edit tx, month), head)
+  rows = tx.all<Company>("select * from company where code = any({shares.keys()})")
+  group = in_column_order(shares, head).map(code => {
+    company =
+      rows.first_where(row => row.code == code) else panic("only a registered company has owners")
+    Member { company, share: shares[code], lines: none, mappings: Mappings() }
+  })
+
+  prove lists(group, shares)
+  group
 }
 
 // The head is the first member, and the others follow by their codes.
@@ -115,19 +118,49 @@ fn in_column_order(shares: Map<Code, Share>, head: Code) -> List<Code> {
   [head] + shares.keys().filter(code => code != head).sorted()
 }
 
-fn submitters(edit tx: Tx, controller: Controller, month: YearMonth) -> List<Code> {
-  tx.all<Code>("select company from {access.submissions(controller)} where month = {month}")
+// ## What the members have submitted
+
+// Gives each member that has submitted its lines and their mappings.
+fn with_submissions(
+  edit tx: Tx,
+  controller: Controller,
+  group: [Member],
+  month: YearMonth,
+) -> List<Member> {
+  proved require every member in group { member.lines is none }
+  claim if succeeds {
+    result.size == group.size and are_same_members(result, group)
+  }
+
+  claim if succeeds {
+    any submitters(_, _, of_month) returned found {
+      of_month == month
+        and every member in result { (member.lines is not none) == found.has(member.company.code) }
+    }
+  }
+
+  submitted = Set.of(submitters(edit tx, controller, month))
+
+  // Postgres only updates its statistics once a table has changed by a tenth. Until then it takes a
+  // company that has just joined to have one line, and would compare each of its lines with each of
+  // its mappings. This way it reads just that company's rows, once each.
+  planner.without_loops_or_scans(edit tx, steered => {
+    group.map(member => if submitted.has(member.company.code) {
+      with_lines(edit steered, controller, member.company, member.share, month)
+    } else {
+      member
+    })
+  })
 }
 
-// Postgres only updates its statistics once a table has changed by a tenth. Until then it takes a
-// company that has just joined to have one line, and would compare each of its lines with each of
-// its mappings. Without nested loops or table scans, it reads just that company's rows, once each.
-// That would slow down a query with no index to use, so this only surrounds `mapped_lines`.
-fn allow_slow_plans(edit tx: Tx, is_allowed: Bool) {
-  setting: Str? = if is_allowed { none } else { "off" }  // A null is the database's own setting.
-  _ = tx.raw_rows("""
-    select set_config('enable_nestloop', {setting}, true), set_config('enable_seqscan', {setting}, true)
-    """)
+spec fn are_same_members(members: [Member], group: [Member]) -> Bool {
+  every at, member in members {
+    group.get(at) is some(same) and same.company == member.company and same.share == member.share
+  }
+}
+
+fn submitters(edit tx: Tx, controller: Controller, month: YearMonth) -> List<Code> {
+  tx.all<Code>("select company from {access.submissions(controller)} where month = {month}")
 }
 
 data MappedLine is Row { line: Line, group_heading: Code? }
