@@ -4,9 +4,10 @@ part proofs/consolidation
 import json { Json }
 import sql { Row }
 import ./figures { Figures }
+import ./limit
 import ./minority
 import ./ownership { Share }
-import ./postings { Mappings, TooLarge }
+import ./postings { Mappings }
 import ./profit_table { CompanyColumn, HeadingRow, ProfitTable }
 import ./terms { Code, Currency, Heading, Kind, Line, LocalHeading, Money, Name, Rate }
 import ./trades { Trade }
@@ -143,7 +144,7 @@ pub type Outcome = incomplete(Missing) | complete(Statement)
 pub fn consolidate(books: Books) -> Outcome {
   claim if not is_complete(books) { succeeds and result is :incomplete(_) }
   claim if succeeds and result is :incomplete(missing) { names_gaps(missing, books.members, books) }
-  claim if is_complete(books) { fails == postings.is_too_large(gross(books)) }
+  claim if is_complete(books) { fails == limit.is_too_large(gross(books)) }
   claim if is_complete(books) and succeeds { result is :complete(_) }
   claim if succeeds and result is :complete(statement) {
     shows(statement, books) and divides_profit(statement, books)
@@ -155,7 +156,7 @@ pub fn consolidate(books: Books) -> Outcome {
 
 fn statement_of(books: Books) -> Statement {
   proved require is_complete(books)
-  claim fails == postings.is_too_large(gross(books))
+  claim fails == limit.is_too_large(gross(books))
   claim if succeeds { shows(result, books) }
   claim if succeeds { divides_profit(result, books) }
 
@@ -191,13 +192,13 @@ fn statement_of(books: Books) -> Statement {
 
 fn ledgers_of(books: Books) -> List<Ledger> {
   claim if succeeds { are_posted(result, books) }
-  claim if fails { postings.is_too_large(gross(books)) }
+  claim if fails { limit.is_too_large(gross(books)) }
 
   books.members.map(member => ledger_of(member, books))
 }
 
 fn ledger_of(member: Member, books: Books) -> Ledger {
-  claim if fails { postings.is_too_large(gross_of(member, books)) }
+  claim if fails { limit.is_too_large(gross_of(member, books)) }
 
   rate = books.rate_of(member) else panic("the books are complete")
   Ledger {
@@ -216,14 +217,12 @@ fn column_of(member: Member, books: Books) -> Column {
 }
 
 // No sum on the way to a statement is more than a few times the postings' sizes added together, so
-// under this limit none can overflow.
-const max_gross: Money = 10_000_000_000_000_000
-
+// if that is within the limit, none can overflow.
 fn check_size(ledgers: [Ledger]) {
-  claim fails == postings.is_too_large(posted_gross(ledgers))
+  claim fails == limit.is_too_large(posted_gross(ledgers))
 
   size = ledgers.sum(ledger => ledger.postings.sum(posting => i128(posting.amount.units).abs()))
-  if size > max_gross.units { fail TooLarge {} }
+  limit.check(size)
 }
 
 fn subtotal(rows: [HeadingRow], kind: Kind, columns: Size) -> Figures {

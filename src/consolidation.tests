@@ -1,3 +1,4 @@
+import ./limit { TooLarge }
 import ./ownership
 import ./samples { books_of, consolidated, line, member, purchase, sale }
 import ./terms { Amount }
@@ -57,7 +58,7 @@ test "figures at the limit add up, and a cent more is refused" {
   largest = line(each(Kind.all), "Sold", 500_000_000_000_000, each(none, some("hq")))
   seller = member("uk", [largest], "GBP", each(0, 100))
   found = consolidated(books_of([member("hq", some([])), seller], 20))
-  expect found.profit.companies[1].abs() == max_gross
+  expect found.profit.companies[1].abs() == limit.max_size
 
   parent = member("hq", [purchase(0.01)])
   expect consolidate(books_of([parent, seller], 20)) fails TooLarge {}

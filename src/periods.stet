@@ -9,7 +9,7 @@ import server/http
 import server/verbs { Verbs }
 import ./access { Controller }
 import ./consolidation { Missing }
-import ./postings { TooLarge }
+import ./limit { TooLarge }
 import ./spreadsheet
 import ./statements
 import ./terms { Code }

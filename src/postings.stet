@@ -1,16 +1,11 @@
 // Translates a company's lines into the statement's currency, and puts them under its headings.
+import ./limit { TooLarge, is_too_large }
 import ./terms { Code, Kind, Line, LocalHeading, Money, Rate }
 
 pub type Mappings = Map<LocalHeading, Code>
 
 // The amount is the effect on profit, so an expense is negative under any heading.
 pub data Posting { kind: Kind, heading: Code, amount: Money, counterparty: Code? }
-
-// The figures come to more than a statement can hold.
-pub data TooLarge {}
-
-// That's 10^16 in whole units, ignoring signs. The claims have their own copy of the limit.
-pub spec fn is_too_large(cents: Int) -> Bool { cents > 1_000_000_000_000_000_000 }
 
 // A line's effect on profit, to the nearest cent. A half goes away from zero.
 pub spec fn cents_of(line: Line, rate: Rate) -> Int {

@@ -12,7 +12,7 @@ import ./access { Controller }
 import ./books
 import ./consolidation { Books, Missing, Outcome, Statement }
 import ./finals { Final }
-import ./postings { TooLarge }
+import ./limit { TooLarge }
 import ./spreadsheet
 import ./terms { Code }
 

@@ -4,7 +4,7 @@ import json { Json }
 import time { YearMonth }
 import ./consolidation { Statement }
 import ./figures { Figures }
-import ./postings { TooLarge }
+import ./limit
 import ./profit_table { CompanyColumn, HeadingRow, ProfitTable }
 import ./terms { Code, Currency, Heading, Kind, Money, Name, Rate }
 import ./trades { Trade }
@@ -127,7 +127,7 @@ fn add_row(row: Row, months: [Month], columns: [Column]) -> Figures {
   }
 
   // Figures works out the total again, but doesn't know the limit.
-  _ = to_money(tally.total)
+  limit.check(tally.total)
   Figures(tally.companies.values().map(cents => to_money(cents)), to_money(tally.removals))
 }
 
@@ -222,7 +222,7 @@ fn unmatched_in(months: [Month]) -> List<Trade> {
     }
 
     if sides.sold == sides.bought { continue }
-    _ = to_money(sides.sold - sides.bought)  // The CSV shows the difference too.
+    limit.check(sides.sold - sides.bought)  // The CSV shows the difference too.
     differing.push(Trade {
       seller,
       buyer,
@@ -256,13 +256,11 @@ fn sides_by_parties(months: [Month]) -> Map<(Code, Code), Sides> {
 
 // ## The limit on a figure
 
-const max_figure: Money = 10_000_000_000_000_000
-
 fn to_money(cents: i128) -> Money {
   claim fails == is_large(cents)
   claim if succeeds { result.units == cents }
 
-  if cents.abs() > max_figure.units { fail TooLarge {} }
+  limit.check(cents)
   Money.units(Int(cents))
 }
 
@@ -395,7 +393,7 @@ pub spec fn shows(totals: Totals, months: [Month]) -> Bool {
     and lists_disagreements(totals.unmatched_trade, months)
 }
 
-spec fn is_large(cents: Int) -> Bool { postings.is_too_large(cents.abs()) }
+spec fn is_large(cents: Int) -> Bool { limit.is_too_large(cents.abs()) }
 
 spec fn is_large_trade(sold: Int, bought: Int) -> Bool {
   sold != bought and (is_large(sold) or is_large(bought) or is_large(sold - bought))

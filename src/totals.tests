@@ -1,4 +1,5 @@
 import ./consolidation { Member }
+import ./limit { TooLarge }
 import ./samples { books_of, consolidated, line, member, sale }
 import ./terms { Amount, Line }
 
@@ -15,7 +16,7 @@ fn month_of(members: List<Member>) -> Month {
 test "a figure may be 10^16 in size, and not a cent more" {
   sign = each(1, -1)
   largest = month_of([in_pounds("a", [sale(limit_in_pounds * sign)])])
-  expect add_up([largest], "a").profit.total == max_figure * sign
+  expect add_up([largest], "a").profit.total == limit.max_size * sign
 
   // Here only the total is too large.
   cent = month_of([member("b", [sale(Money.units(sign))])])
