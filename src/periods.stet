@@ -13,7 +13,7 @@ import ./limit { TooLarge }
 import ./spreadsheet
 import ./statements
 import ./terms { Code }
-import ./totals { Month, Totals }
+import ./totals { MonthlyStatement, Totals }
 
 pub fn add_routes(edit router: http.Router<access.Login>) {
   router.query("GET /groups/:head/periods/:first/:last", show)
@@ -30,7 +30,7 @@ data MonthStatus { month: YearMonth, status: Status, missing: Missing? = none }
 data Report is Json { status: Status, months: List<MonthStatus>, statement: Totals? }
 
 Report is spreadsheet.Downloadable {
-  Column = totals.Column
+  Column = totals.PeriodColumn
   fn statement(self) -> read Totals? { @statement }
   fn is_final(self) -> Bool { @status == :final }
 }
@@ -94,7 +94,7 @@ fn report_on(controller: Controller, edit tx: Tx, head: Code, period: [YearMonth
     }
   }
 
-  var months = List<MonthStatus>(), complete = List<Month>()
+  var months = List<MonthStatus>(), complete = List<MonthlyStatement>()
   for done, month in period {
     invariant months.any(seen => seen.status == :incomplete)
       or (complete.size == done and every at, added in complete { added.month == period[at] })
@@ -104,11 +104,11 @@ fn report_on(controller: Controller, edit tx: Tx, head: Code, period: [YearMonth
         months.push(MonthStatus { month, status: :incomplete, missing: gaps.missing })
       :draft(draft) => {
         months.push(MonthStatus { month, status: :draft })
-        complete.push(Month { month, statement: draft.statement })
+        complete.push(MonthlyStatement { month, statement: draft.statement })
       }
       :final(saved) => {
         months.push(MonthStatus { month, status: :final })
-        complete.push(Month { month, statement: saved.statement })
+        complete.push(MonthlyStatement { month, statement: saved.statement })
       }
     }
   }
@@ -123,7 +123,7 @@ fn status_of(months: [MonthStatus]) -> Status {
   if months.all(month => month.status == :final) { :final } else { :draft }
 }
 
-fn add_up(months: [Month], head: Code) -> Totals {
+fn add_up(months: [MonthlyStatement], head: Code) -> Totals {
   totals.add_up(months, head) catch TooLarge(_) {
     fail error.new(
       422,

@@ -548,7 +548,7 @@ test "every company has its own label in a CSV, and keeps its plain name if they
   month = YearMonth { year: 2027, month: 1 }
   var sheet = if is_period {
     sheet_of(
-      totals.add_up([totals.Month { month, statement }], "c0"),
+      totals.add_up([totals.MonthlyStatement { month, statement }], "c0"),
       :period(month, month),
       "Draft",
       :show,

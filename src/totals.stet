@@ -4,25 +4,31 @@ part specs/totals
 
 import json { Json }
 import time { YearMonth }
-import ./consolidation { Statement }
+import ./consolidation { Column, Statement }
 import ./figures { Figures }
 import ./limit
 import ./profit_table { CompanyColumn, HeadingRow, ProfitTable }
 import ./terms { Code, Currency, Heading, Kind, Money, Name, Rate }
 import ./trades { Trade }
 
-pub data Month { month: YearMonth, statement: Statement }
+pub data MonthlyStatement { month: YearMonth, statement: Statement }
 
 pub data Membership { month: YearMonth, rate: Rate, percent_owned: Text }
-pub data Column is Json { code: Code, name: Name, currency: Currency, months: List<Membership> }
 
-pub Column is CompanyColumn {
+pub data PeriodColumn is Json {
+  code: Code,
+  name: Name,
+  currency: Currency,
+  months: List<Membership>,
+}
+
+pub PeriodColumn is CompanyColumn {
   fn code_and_name(self) -> (Code, Name) { (@code, @name) }
 }
 
-pub type Totals = ProfitTable<Column>
+pub type Totals = ProfitTable<PeriodColumn>
 
-pub fn add_up(months: [Month], head: Code) -> Totals {
+pub fn add_up(months: [MonthlyStatement], head: Code) -> Totals {
   require not months.is_empty()
 
   // The head has submitted each of the months, so its currency can't have changed between them.
@@ -49,10 +55,10 @@ pub fn add_up(months: [Month], head: Code) -> Totals {
 }
 
 // The head comes first, and the others follow by their codes. Each has its latest name.
-fn columns_of(months: [Month], head: Code) -> List<Column> {
+fn columns_of(months: [MonthlyStatement], head: Code) -> List<PeriodColumn> {
   claim has_each_member(result, months)
 
-  var columns = Map<Code, Column>()
+  var columns = Map<Code, PeriodColumn>()
   for done, month in months {
     invariant every code, column in columns { column.code == code }
     invariant every code: Code { columns.has(code) == was_member(code, months[..done]) }
@@ -65,8 +71,8 @@ fn columns_of(months: [Month], head: Code) -> List<Column> {
             or any seen in month.statement.columns[..at] { seen.code == code })
       }
 
-      consolidation.Column { code, name, currency, rate, percent_owned } = member
-      edit column = columns.get_or_insert(code, Column { code, name, currency, months: [] })
+      Column { code, name, currency, rate, percent_owned } = member
+      edit column = columns.get_or_insert(code, PeriodColumn { code, name, currency, months: [] })
       column.name = name
       column.months.push(Membership { month: month.month, rate, percent_owned })
     }
@@ -79,7 +85,7 @@ fn columns_of(months: [Month], head: Code) -> List<Column> {
 }
 
 // Income comes first, and each kind is in order of code. Each heading has its latest name.
-fn headings_of(months: [Month]) -> List<Heading> {
+fn headings_of(months: [MonthlyStatement]) -> List<Heading> {
   claim has_each_heading(result, months)
 
   var headings = Map<(Code, Kind), Heading>()
@@ -107,9 +113,9 @@ fn headings_of(months: [Month]) -> List<Heading> {
 // ## Adding up a row
 
 // Names the same row in every month's table, wherever it stands there.
-type Row = heading(Code, Kind) | income | expenses | profit | minority | owners
+type RowKey = heading(Code, Kind) | income | expenses | profit | minority | owners
 
-fn add_row(row: Row, months: [Month], columns: [Column]) -> Figures {
+fn add_row(row: RowKey, months: [MonthlyStatement], columns: [PeriodColumn]) -> Figures {
   proved require columns.all_distinct(column => column.code)
   claim if succeeds { is_sum(result, row, columns, months) and fits(result) }
   claim if fails {
@@ -137,7 +143,7 @@ fn add_row(row: Row, months: [Month], columns: [Column]) -> Figures {
 type Tally { companies: Map<Code, i128>, removals: i128 = 0, total: i128 = 0 }
   claim @total == @companies.values().sum() + @removals
 
-fn Tally.add_month(edit self, row: Row, statement: Statement) {
+fn Tally.add_month(edit self, row: RowKey, statement: Statement) {
   claim @companies.keys() == (old @companies).keys()
   claim every place: Place {
     @cents_at(place) == (old self).cents_at(place) + figure_in(statement, row, place)
@@ -164,7 +170,7 @@ fn Tally.add_month(edit self, row: Row, statement: Statement) {
   }
 }
 
-fn Tally.add(edit self, figures: Figures, columns: [consolidation.Column]) {
+fn Tally.add(edit self, figures: Figures, columns: [Column]) {
   require figures.companies.size == columns.size
   claim @companies.keys() == (old @companies).keys()
   claim every place: Place {
@@ -194,7 +200,7 @@ fn Tally.add(edit self, figures: Figures, columns: [consolidation.Column]) {
 type Sides { sold: i128 = 0, bought: i128 = 0 }
 
 // An invoice that's booked a month late is listed in both months, and cancels out here.
-fn unmatched_in(months: [Month]) -> List<Trade> {
+fn unmatched_in(months: [MonthlyStatement]) -> List<Trade> {
   claim if succeeds {
     lists_disagreements(result, months)
       and every trade in result { not is_large_trade(trade.sold.units, trade.bought.units) }
@@ -229,7 +235,7 @@ fn unmatched_in(months: [Month]) -> List<Trade> {
   differing
 }
 
-fn sides_by_parties(months: [Month]) -> Map<(Code, Code), Sides> {
+fn sides_by_parties(months: [MonthlyStatement]) -> Map<(Code, Code), Sides> {
   claim every parties: (Code, Code) {
     sides = result.get(parties) else Sides {}
     sides.sold == summed_side(:income, parties, months)

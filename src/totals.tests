@@ -8,9 +8,9 @@ const limit_in_pounds: Amount = 100_000_000_000_000
 
 fn in_pounds(code: Code, lines: List<Line>) -> Member { member(code, lines, "GBP") }
 
-fn month_of(members: List<Member>) -> Month {
+fn month_of(members: List<Member>) -> MonthlyStatement {
   statement = consolidated(books_of(members, pound: 100))
-  Month { month: YearMonth { year: 2027, month: 1 }, statement }
+  MonthlyStatement { month: YearMonth { year: 2027, month: 1 }, statement }
 }
 
 test "a figure may be 10^16 in size, and not a cent more" {
@@ -44,12 +44,12 @@ test "a sum may pass the limit on the way, and a year that would overflow is ref
 }
 
 // In this month, a sells to b or c, who reports nothing.
-fn unanswered(amount: Amount, buyer: Code) -> Month {
+fn unanswered(amount: Amount, buyer: Code) -> MonthlyStatement {
   month_of([in_pounds("a", [sale(amount, buyer)]), in_pounds("b", []), in_pounds("c", [])])
 }
 
 // In this one, b buys from a, who reports nothing.
-fn unbilled(amount: Amount) -> Month {
+fn unbilled(amount: Amount) -> MonthlyStatement {
   month_of([in_pounds("a", []), in_pounds("b", [line(:expense, "Sold", amount, "a")])])
 }
 

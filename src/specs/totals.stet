@@ -2,7 +2,7 @@
 // it works out each sum for itself, so that a slip in the code can't change it too.
 part of totals
 
-pub spec fn shows(totals: Totals, months: [Month]) -> Bool {
+pub spec fn shows(totals: Totals, months: [MonthlyStatement]) -> Bool {
   every month in months { month.statement.currency == totals.currency }
     and has_each_member(totals.columns, months)
     and has_each_heading(totals.rows.map(row => row.heading), months)
@@ -23,7 +23,7 @@ pub spec fn shows(totals: Totals, months: [Month]) -> Bool {
 type Place = company(Code) | removals | total
 
 // This is 0 for a company that has no column.
-spec fn company_cents(cells: [Money], columns: [consolidation.Column], code: Code) -> Int {
+spec fn company_cents(cells: [Money], columns: [Column], code: Code) -> Int {
   range_list(0, cells.size).sum(at => {
     if columns.get(at) is some(column) and column.code == code and cells.get(at) is some(cell) {
       cell.units
@@ -33,7 +33,7 @@ spec fn company_cents(cells: [Money], columns: [consolidation.Column], code: Cod
   })
 }
 
-spec fn cents_at(figures: Figures, columns: [consolidation.Column], place: Place) -> Int {
+spec fn cents_at(figures: Figures, columns: [Column], place: Place) -> Int {
   match place {
     :company(code) => company_cents(figures.companies, columns, code)
     :removals => figures.removals.units
@@ -53,7 +53,7 @@ spec fn under_heading(
   code: Code,
   kind: Kind,
   rows: [HeadingRow],
-  columns: [consolidation.Column],
+  columns: [Column],
   place: Place,
 ) -> Int {
   rows.sum(row => if row.heading.code == code and row.heading.kind == kind {
@@ -63,7 +63,7 @@ spec fn under_heading(
   })
 }
 
-spec fn figure_in(statement: Statement, row: Row, place: Place) -> Int {
+spec fn figure_in(statement: Statement, row: RowKey, place: Place) -> Int {
   match row {
     :heading(code, kind) => under_heading(code, kind, statement.rows, statement.columns, place)
     :income => cents_at(statement.income, statement.columns, place)
@@ -74,11 +74,16 @@ spec fn figure_in(statement: Statement, row: Row, place: Place) -> Int {
   }
 }
 
-spec fn summed(row: Row, place: Place, months: [Month]) -> Int {
+spec fn summed(row: RowKey, place: Place, months: [MonthlyStatement]) -> Int {
   months.sum(month => figure_in(month.statement, row, place))
 }
 
-spec fn is_sum(figures: Figures, row: Row, columns: [Column], months: [Month]) -> Bool {
+spec fn is_sum(
+  figures: Figures,
+  row: RowKey,
+  columns: [PeriodColumn],
+  months: [MonthlyStatement],
+) -> Bool {
   figures.companies.size == columns.size
     and every at, column in columns {
       figures.companies[at].units == summed(row, :company(column.code), months)
@@ -89,25 +94,25 @@ spec fn is_sum(figures: Figures, row: Row, columns: [Column], months: [Month]) -
 
 // ## The columns and the rows
 
-spec fn was_member(code: Code, months: [Month]) -> Bool {
+spec fn was_member(code: Code, months: [MonthlyStatement]) -> Bool {
   any month in months {
     any member in month.statement.columns { member.code == code }
   }
 }
 
-spec fn has_each_member(columns: [Column], months: [Month]) -> Bool {
+spec fn has_each_member(columns: [PeriodColumn], months: [MonthlyStatement]) -> Bool {
   columns.all_distinct(column => column.code) and every code: Code {
     was_member(code, months) == any column in columns { column.code == code }
   }
 }
 
-spec fn was_shown(key: (Code, Kind), months: [Month]) -> Bool {
+spec fn was_shown(key: (Code, Kind), months: [MonthlyStatement]) -> Bool {
   any month in months {
     any row in month.statement.rows { (row.heading.code, row.heading.kind) == key }
   }
 }
 
-spec fn has_each_heading(headings: [Heading], months: [Month]) -> Bool {
+spec fn has_each_heading(headings: [Heading], months: [MonthlyStatement]) -> Bool {
   headings.all_distinct(heading => (heading.code, heading.kind)) and every key: (Code, Kind) {
     was_shown(key, months) == any heading in headings { (heading.code, heading.kind) == key }
   }
@@ -126,17 +131,17 @@ spec fn listed_side(side: Kind, parties: (Code, Code), listed: [Trade]) -> Int {
   })
 }
 
-spec fn summed_side(side: Kind, parties: (Code, Code), months: [Month]) -> Int {
+spec fn summed_side(side: Kind, parties: (Code, Code), months: [MonthlyStatement]) -> Int {
   months.sum(month => listed_side(side, parties, month.statement.unmatched_trade))
 }
 
-spec fn is_disagreement(trade: Trade, months: [Month]) -> Bool {
+spec fn is_disagreement(trade: Trade, months: [MonthlyStatement]) -> Bool {
   trade.sold.units == summed_side(:income, (trade.seller, trade.buyer), months)
     and trade.bought.units == summed_side(:expense, (trade.seller, trade.buyer), months)
     and trade.sold != trade.bought
 }
 
-spec fn lists_disagreements(listed: [Trade], months: [Month]) -> Bool {
+spec fn lists_disagreements(listed: [Trade], months: [MonthlyStatement]) -> Bool {
   every trade in listed { is_disagreement(trade, months) } and every parties: (Code, Code) {
     summed_side(:income, parties, months) == summed_side(:expense, parties, months)
       or any trade in listed { (trade.seller, trade.buyer) == parties }
@@ -151,13 +156,13 @@ spec fn is_large_trade(sold: Int, bought: Int) -> Bool {
   sold != bought and (is_large(sold) or is_large(bought) or is_large(sold - bought))
 }
 
-spec fn has_large_figure(months: [Month]) -> Bool {
-  any row: Row {
+spec fn has_large_figure(months: [MonthlyStatement]) -> Bool {
+  any row: RowKey {
     any place: Place { is_large(summed(row, place, months)) }
   }
 }
 
-spec fn has_large_trade(months: [Month]) -> Bool {
+spec fn has_large_trade(months: [MonthlyStatement]) -> Bool {
   any parties: (Code, Code) {
     is_large_trade(summed_side(:income, parties, months), summed_side(:expense, parties, months))
   }
