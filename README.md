@@ -237,6 +237,6 @@ These were measured on four cores. A month's report takes a time that follows it
 | A year of 98 such companies, just after eight have joined | About 8 s | | slow/joining.sh |
 | A year of just those eight | Under 1 s | | slow/joining.sh |
 | A month of the largest group that the quotas allow, which has a million lines | About 10 s | About 1.5 GB for each request | slow/largest.sh |
-| A year of that group, with no month final and all of its members disagreeing | 90 to 110 s | About 2 GB | slow/largest_year.sh |
+| A year of that group, with no month final and all of its members disagreeing | 75 to 110 s | About 2 GB | slow/largest_year.sh |
 
 Finalizing the largest group holds one core for about a second, in which `/healthz` may give 503. If all 500 of its members disagree with each other, its CSV is up to 610 MB, and takes 5 s more. A period is stopped with an error after 10 minutes, or at 3 GB.
